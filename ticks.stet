@@ -1,0 +1,3 @@
+// Change tracking for the entity tables of a game or a simulation.
+
+pub module
