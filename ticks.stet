@@ -1,3 +1,99 @@
 // Change tracking for the entity tables of a game or a simulation.
 
 pub module
+
+import ./core/column { Column }
+import ./core/entities { Entities }
+import ./core/pages { Pages }
+
+// Names one entity for good. One that reuses its `slot` has a later `generation`.
+pub type Entity = entities.Entity
+
+// All 2^32 slots are in use.
+pub type Full = entities.Full
+
+// A component can't be given to an entity that has been despawned.
+pub data Despawned { entity: Entity }
+
+Despawned is Shown {
+  fn text(self) -> Text { "entity {@entity} has been despawned" }
+}
+
+// Holds the entities, and the stamps of all their tables. Use an entity or a table only with the
+// world that it came from.
+pub type World {
+  entities: Entities,
+  columns: List<Column>,
+  // For each column, the slots whose entity is gone but whose component is still in the table.
+  orphans: List<List<u32>>,
+}
+
+pub fn World.new() -> World { World { entities: Entities.new(), columns: [], orphans: [] } }
+
+// Makes an entity that has no components.
+pub fn World.spawn(edit self) -> Entity fails Full { @entities.spawn() }
+
+// Removes an entity from the world and from every table. Returns false if it was already gone.
+pub fn World.despawn(edit self, entity: Entity) -> ignorable Bool {
+  if not @entities.despawn(entity) { return false }
+  for index, edit column in @columns {
+    if column.remove(entity.slot) { @orphans[index].push(entity.slot) }
+  }
+
+  true
+}
+
+pub fn World.is_alive(self, entity: Entity) -> Bool { @entities.is_alive(entity) }
+
+fn World.add_column(edit self) -> Size {
+  @columns.push(Column.new())
+  @orphans.push([])
+  @columns.size - 1
+}
+
+// Holds one kind of component. Every call that can change one takes the world, and stamps it.
+pub type Table<T: Owned> { column: Size, components: Pages<T> }
+
+pub fn Table.new(edit world: World) -> Table<T> {
+  Table { column: world.add_column(), components: Pages<T>.new() }
+}
+
+pub fn Table.has(self, world: World, entity: Entity) -> Bool {
+  world.is_alive(entity) and world.columns[@column].present.has(entity.slot)
+}
+
+// Lends a component to be read, which isn't a change.
+pub fn Table.get(self, world: World, entity: Entity) -> read T? {
+  from self
+
+  if @has(world, entity) { @components.get(entity.slot) } else { none }
+}
+
+// Lends a component to be edited in place. That counts as a change even if it's left as it was.
+pub fn Table.change(edit self, edit world: World, entity: Entity) -> edit T? {
+  if not @has(world, entity) { return none }
+  world.columns[@column].write(entity.slot)
+  try @components.get(entity.slot)
+}
+
+// Gives an entity a component, or replaces the one that it has.
+pub fn Table.set(edit self, edit world: World, entity: Entity, take component: T) fails Despawned {
+  if not world.is_alive(entity) { fail Despawned { entity } }
+
+  // This has to come first, since the slot may be an orphan's.
+  @drop_despawned(edit world)
+  @components.put(entity.slot, component)
+  world.columns[@column].write(entity.slot)
+}
+
+// Takes a component away from an entity, and returns it.
+pub fn Table.remove(edit self, edit world: World, entity: Entity) -> T? {
+  if not world.is_alive(entity) or not world.columns[@column].remove(entity.slot) { return none }
+  @components.remove(entity.slot)
+}
+
+// Frees the components of despawned entities now. Otherwise the next `set` does. Nothing can read
+// them in the meantime, so this only matters if they hold a lot of memory, or a file.
+pub fn Table.drop_despawned(edit self, edit world: World) {
+  while world.orphans[@column].pop() is some(slot) { _ = @components.remove(slot) }
+}

@@ -1,0 +1,36 @@
+// A set of slots that can be read a block at a time, which a BitSet doesn't offer.
+import ./stamps { slots_per_block }
+
+pub type SlotSet { blocks: List<u64> }
+
+pub fn SlotSet.new() -> SlotSet { SlotSet { blocks: [] } }
+
+// Returns a mask of the block's slots that are in the set. The blocks past the end are empty.
+pub fn SlotSet.block(self, index: Size) -> u64 {
+  if index < @blocks.size { @blocks[index] } else { 0 }
+}
+
+pub fn SlotSet.set_block(edit self, index: Size, slots: u64) {
+  if index >= @blocks.size { @blocks.grow_to(index + 1, 0) }
+  @blocks[index] = slots
+}
+
+pub fn SlotSet.has(self, slot: u32) -> Bool { @block(block_of(slot)) & bit_of(slot) != 0 }
+
+// Returns false if the slot was already in the set.
+pub fn SlotSet.add(edit self, slot: u32) -> Bool {
+  if @has(slot) { return false }
+  @set_block(block_of(slot), @block(block_of(slot)) | bit_of(slot))
+  true
+}
+
+// Returns false if the slot wasn't in the set.
+pub fn SlotSet.remove(edit self, slot: u32) -> Bool {
+  if not @has(slot) { return false }
+  @blocks[block_of(slot)] &= ~bit_of(slot)
+  true
+}
+
+fn block_of(slot: u32) -> Size { Int(slot) / slots_per_block }
+
+fn bit_of(slot: u32) -> u64 { u64(1) << (Int(slot) % slots_per_block) }

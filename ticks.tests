@@ -1,0 +1,59 @@
+test "tables of different types keep their own components" {
+  var world = World.new()
+  var names = Table<Text>.new(edit world), ages = Table<Int>.new(edit world)
+  ann = world.spawn()
+  names.set(edit world, ann, "Ann")
+  expect names.get(world, ann) == "Ann" and not ages.has(world, ann)
+  expect ages.change(edit world, ann) is none and ages.remove(edit world, ann) is none
+
+  ages.set(edit world, ann, 30)
+  if edit ages.change(edit world, ann) is some(age) { age += 1 }
+  names.set(edit world, ann, "Anna")
+  expect names.remove(edit world, ann) == "Anna"
+  expect names.get(world, ann) is none and ages.get(world, ann) == 31
+}
+
+test "an entity neither inherits a slot's components nor shares them with the one before" {
+  var world = World.new()
+  var names = Table<Text>.new(edit world)
+  gull = world.spawn()
+  names.set(edit world, gull, "Gull")
+  expect world.despawn(gull)
+  tern = world.spawn()
+  expect tern.slot == gull.slot and names.get(world, tern) is none
+  expect names.change(edit world, tern) is none and names.remove(edit world, tern) is none
+
+  names.set(edit world, tern, "Tern")
+  expect names.set(edit world, gull, "Ghost") fails Despawned { entity: gull }
+  expect names.get(world, gull) is none and names.change(edit world, gull) is none
+  expect names.remove(edit world, gull) is none and not world.despawn(gull)
+  names.drop_despawned(edit world)
+  expect names.get(world, tern) == "Tern"
+}
+
+test "a despawned entity's component is freed" {
+  var world = World.new()
+  var names = Table<Text>.new(edit world)
+  (gull, tern) = (world.spawn(), world.spawn())
+  names.set(edit world, gull, "Gull")
+  world.despawn(gull)
+  if each(true, false) {
+    names.drop_despawned(edit world)
+  } else {
+    names.set(edit world, tern, "Tern")
+  }
+
+  expect names.components.get(gull.slot) is none
+}
+
+test "a table can hold a component that's optional, or that can't be copied" {
+  var world = World.new()
+  var targets = Table<Entity?>.new(edit world), keys = Table<DoorKey>.new(edit world)
+  guard = world.spawn()
+  targets.set(edit world, guard, none)
+  keys.set(edit world, guard, DoorKey { door: 7 })
+  expect targets.get(world, guard) is some(target) and target is none
+  expect keys.remove(edit world, guard) is some(key) and key.door == 7
+}
+
+unique type DoorKey { door: Int }
