@@ -5,6 +5,7 @@ pub module
 import ./core/column { Column }
 import ./core/entities { Entities }
 import ./core/pages { Pages }
+import ./core/query { Query }
 
 // Names one entity for good. One that reuses its `slot` has a later `generation`.
 pub type Entity = entities.Entity
@@ -19,6 +20,21 @@ Despawned is Shown {
   fn text(self) -> Text { "entity {@entity} has been despawned" }
 }
 
+// Names a table in a condition, whatever its type.
+pub type TableId { column: Size }
+
+// A query is a list of conditions, all of which have to hold. An entity *matches* it if it has the
+// right components, whether or not they have changed.
+pub type Condition =
+  | present(TableId)            // The entity has this component.
+  | absent(TableId)             // It doesn't.
+  | changed(TableId)            // It has this component, which was set or edited.
+  | any_changed(List<TableId>)  // One of these was set, edited or removed. It needn't have any.
+
+// The first column has no table. It has every living entity, so that spawning and despawning are
+// stamped as additions and removals are.
+const alive_column = 0
+
 // Holds the entities, and the stamps of all their tables. Use an entity or a table only with the
 // world that it came from.
 pub type World {
@@ -28,16 +44,22 @@ pub type World {
   orphans: List<List<u32>>,
 }
 
-pub fn World.new() -> World { World { entities: Entities.new(), columns: [], orphans: [] } }
+pub fn World.new() -> World {
+  World { entities: Entities.new(), columns: [Column.new()], orphans: [[]] }
+}
 
 // Makes an entity that has no components.
-pub fn World.spawn(edit self) -> Entity fails Full { @entities.spawn() }
+pub fn World.spawn(edit self) -> Entity fails Full {
+  entity = @entities.spawn()
+  @columns[alive_column].write(entity.slot)
+  entity
+}
 
 // Removes an entity from the world and from every table. Returns false if it was already gone.
 pub fn World.despawn(edit self, entity: Entity) -> ignorable Bool {
   if not @entities.despawn(entity) { return false }
   for index, edit column in @columns {
-    if column.remove(entity.slot) { @orphans[index].push(entity.slot) }
+    if column.remove(entity.slot) and index != alive_column { @orphans[index].push(entity.slot) }
   }
 
   true
@@ -45,21 +67,44 @@ pub fn World.despawn(edit self, entity: Entity) -> ignorable Bool {
 
 pub fn World.is_alive(self, entity: Entity) -> Bool { @entities.is_alive(entity) }
 
-fn World.add_column(edit self) -> Size {
+// Returns every entity that matches a query, in the order of their slots.
+pub fn World.matching(self, conditions: [Condition]) -> List<Entity> {
+  query_of(conditions).matching(@columns, @entities)
+}
+
+fn query_of(conditions: [Condition]) -> Query {
+  var present = List<Size>(), absent = List<Size>(), watched = List<List<Size>>()
+  for condition in conditions {
+    match condition {
+      :present(id) => present.push_unique(id.column)
+      :absent(id) => absent.push_unique(id.column)
+      :changed(id) => {
+        present.push_unique(id.column)
+        watched.push([id.column])
+      }
+      :any_changed(ids) => watched.push(ids.map(id => id.column))
+    }
+  }
+
+  if present.is_empty() { present.push(alive_column) }
+  Query { present, absent, watched }
+}
+
+fn World.add_column(edit self) -> TableId {
   @columns.push(Column.new())
   @orphans.push([])
-  @columns.size - 1
+  TableId { column: @columns.size - 1 }
 }
 
 // Holds one kind of component. Every call that can change one takes the world, and stamps it.
-pub type Table<T: Owned> { column: Size, components: Pages<T> }
+pub type Table<T: Owned> { pub readonly id: TableId, components: Pages<T> }
 
 pub fn Table.new(edit world: World) -> Table<T> {
-  Table { column: world.add_column(), components: Pages<T>.new() }
+  Table { id: world.add_column(), components: Pages<T>.new() }
 }
 
 pub fn Table.has(self, world: World, entity: Entity) -> Bool {
-  world.is_alive(entity) and world.columns[@column].present.has(entity.slot)
+  world.is_alive(entity) and world.columns[@id.column].present.has(entity.slot)
 }
 
 // Lends a component to be read, which isn't a change.
@@ -72,7 +117,7 @@ pub fn Table.get(self, world: World, entity: Entity) -> read T? {
 // Lends a component to be edited in place. That counts as a change even if it's left as it was.
 pub fn Table.change(edit self, edit world: World, entity: Entity) -> edit T? {
   if not @has(world, entity) { return none }
-  world.columns[@column].write(entity.slot)
+  world.columns[@id.column].write(entity.slot)
   try @components.get(entity.slot)
 }
 
@@ -83,17 +128,17 @@ pub fn Table.set(edit self, edit world: World, entity: Entity, take component: T
   // This has to come first, since the slot may be an orphan's.
   @drop_despawned(edit world)
   @components.put(entity.slot, component)
-  world.columns[@column].write(entity.slot)
+  world.columns[@id.column].write(entity.slot)
 }
 
 // Takes a component away from an entity, and returns it.
 pub fn Table.remove(edit self, edit world: World, entity: Entity) -> T? {
-  if not world.is_alive(entity) or not world.columns[@column].remove(entity.slot) { return none }
+  if not world.is_alive(entity) or not world.columns[@id.column].remove(entity.slot) { return none }
   @components.remove(entity.slot)
 }
 
 // Frees the components of despawned entities now. Otherwise the next `set` does. Nothing can read
 // them in the meantime, so this only matters if they hold a lot of memory, or a file.
 pub fn Table.drop_despawned(edit self, edit world: World) {
-  while world.orphans[@column].pop() is some(slot) { _ = @components.remove(slot) }
+  while world.orphans[@id.column].pop() is some(slot) { _ = @components.remove(slot) }
 }

@@ -57,3 +57,22 @@ test "a table can hold a component that's optional, or that can't be copied" {
 }
 
 unique type DoorKey { door: Int }
+
+test "a query finds the entities that have the right components, in every block" {
+  var world = World.new()
+  var twos = Table<Int>.new(edit world), threes = Table<Int>.new(edit world)
+  all = List.filled_by(5000, _ => world.spawn())
+  for n, entity in all {
+    if n % 2 == 0 { twos.set(edit world, entity, n) }
+    if n % 3 == 0 and n < 1000 { threes.set(edit world, entity, n) }
+  }
+
+  world.despawn(all[6])
+  alive = all.filter(entity => entity.slot != 6)
+  expect world.matching([]) == alive
+  expect world.matching([:any_changed([twos.id, threes.id])]) == alive
+  expect world.matching([:absent(twos.id)]) == alive.filter(entity => entity.slot % 2 == 1)
+  expect world.matching([:changed(twos.id), :present(threes.id)])
+    == alive.filter(entity => entity.slot % 6 == 0 and entity.slot < 1000)
+  expect world.matching([:present(twos.id), :absent(twos.id)]).is_empty()
+}

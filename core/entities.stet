@@ -44,6 +44,8 @@ pub fn Entities.is_alive(self, entity: Entity) -> Bool {
   @generations.get(entity.slot) == entity.generation
 }
 
+pub fn Entities.slot_count(self) -> Size { @generations.size }
+
 // Returns the entity in a slot, which the caller knows to be in use.
 pub fn Entities.in_slot(self, slot: u32) -> Entity {
   Entity { slot, generation: @generations[slot] }
