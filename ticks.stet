@@ -6,12 +6,37 @@ import ./core/column { Column }
 import ./core/entities { Entities }
 import ./core/pages { Pages }
 import ./core/query { Query }
+import ./core/stamps
+import ./core/tracker { Tracker }
+
+// A reader is told to rescan once a table that it follows has ticked more often than this since its
+// last run. A table ticks when it's written to for the first time since a reader of it ran.
+pub const max_sleep_ticks = stamps.max_lookback
 
 // Names one entity for good. One that reuses its `slot` has a later `generation`.
 pub type Entity = entities.Entity
 
 // All 2^32 slots are in use.
 pub type Full = entities.Full
+
+// What a reader is told at the start of a run: `:changes(Changes)` or `:rescan(Rescan)`.
+pub type Report = tracker.Report
+
+// The entities that were `removed`, `added` and `changed`. Handle them in that order.
+pub type Changes = tracker.Changes
+
+// The entities that were `removed`, and all that are `matching` now, which may have changed.
+pub type Rescan = tracker.Rescan
+
+// Names a routine that was registered with a world.
+pub type Reader { id: Int }
+
+// The reader has been unregistered.
+pub data Unregistered {}
+
+Unregistered is Shown {
+  fn text(self) -> Text { "the reader has been unregistered" }
+}
 
 // A component can't be given to an entity that has been despawned.
 pub data Despawned { entity: Entity }
@@ -35,17 +60,25 @@ pub type Condition =
 // stamped as additions and removals are.
 const alive_column = 0
 
-// Holds the entities, and the stamps of all their tables. Use an entity or a table only with the
-// world that it came from.
+// Holds the entities, and the stamps of all their tables. Use an entity, a table or a reader only
+// with the world that it came from.
 pub type World {
   entities: Entities,
   columns: List<Column>,
   // For each column, the slots whose entity is gone but whose component is still in the table.
   orphans: List<List<u32>>,
+  trackers: Map<Reader, Tracker>,
+  next_reader_id: Int,
 }
 
 pub fn World.new() -> World {
-  World { entities: Entities.new(), columns: [Column.new()], orphans: [[]] }
+  World {
+    entities: Entities.new(),
+    columns: [Column.new()],
+    orphans: [[]],
+    trackers: Map(),
+    next_reader_id: 0,
+  }
 }
 
 // Makes an entity that has no components.
@@ -62,6 +95,7 @@ pub fn World.despawn(edit self, entity: Entity) -> ignorable Bool {
     if column.remove(entity.slot) and index != alive_column { @orphans[index].push(entity.slot) }
   }
 
+  for _, edit tracker in @trackers { tracker.note_despawn(entity) }
   true
 }
 
@@ -70,6 +104,33 @@ pub fn World.is_alive(self, entity: Entity) -> Bool { @entities.is_alive(entity)
 // Returns every entity that matches a query, in the order of their slots.
 pub fn World.matching(self, conditions: [Condition]) -> List<Entity> {
   query_of(conditions).matching(@columns, @entities)
+}
+
+// Registers a routine. On its first run, every entity that matches is reported as added.
+pub fn World.register(edit self, conditions: [Condition]) -> Reader {
+  reader = Reader { id: @next_reader_id }
+  @next_reader_id += 1
+  @trackers[reader] = Tracker.new(query_of(conditions))
+  reader
+}
+
+// Frees what was kept for a reader. Returns false if it had already been unregistered.
+pub fn World.unregister(edit self, reader: Reader) -> ignorable Bool {
+  @trackers.swap_remove(reader) is not none
+}
+
+// Starts a reader's run, and returns what has happened since its last one. The routine is free to
+// change the world as it goes through the report, and hears of those changes on its next run.
+pub fn World.read(edit self, reader: Reader) -> Report fails Unregistered {
+  edit tracker = @trackers.get(reader) else fail Unregistered {}
+  tracker.read(edit @columns, @entities)
+}
+
+// Makes a reader's next report a rescan, for a routine that has lost what it knew, or to test how a
+// routine handles one.
+pub fn World.request_rescan(edit self, reader: Reader) fails Unregistered {
+  edit tracker = @trackers.get(reader) else fail Unregistered {}
+  tracker.request_rescan()
 }
 
 fn query_of(conditions: [Condition]) -> Query {

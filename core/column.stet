@@ -1,14 +1,14 @@
 // All that a world knows about a table: which slots have a component, and when that last changed.
 // The components themselves are elsewhere, so a world can keep its columns in one list.
 import ./slot_set { SlotSet }
-import ./stamps { Stamps }
+import ./stamps { Stamps, Tick }
 
 // The two sets of stamps count their ticks separately, so a reader that only cares whether a
 // component is present is never disturbed by edits.
 pub type Column {
   pub readonly present: SlotSet,
-  writes: Stamps,      // Additions, edits and removals.
-  membership: Stamps,  // Additions and removals.
+  pub readonly writes: Stamps,      // Additions, edits and removals.
+  pub readonly membership: Stamps,  // Additions and removals.
 }
 
 pub fn Column.new() -> Column {
@@ -28,3 +28,7 @@ pub fn Column.remove(edit self, slot: u32) -> Bool {
   @membership.touch(slot)
   true
 }
+
+pub fn Column.seal_writes(edit self) -> Tick { @writes.seal() }
+
+pub fn Column.seal_membership(edit self) -> Tick { @membership.seal() }

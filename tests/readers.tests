@@ -1,0 +1,92 @@
+import ticks { Changes, Rescan, Unregistered }
+import ./scene { Scene }
+
+test "a reader starts with all that matches, and is then given only what changed" {
+  var scene = Scene.new()
+  (gull, tern) = (scene.spawn(), scene.spawn())
+  reader = scene.world.register([:changed(scene.positions.id), :present(scene.shapes.id)])
+  expect scene.changes(reader) == Changes { added: [gull, tern] }
+  expect scene.changes(reader) == Changes {}
+
+  if edit scene.positions.change(edit scene.world, tern) is some(x) { x += 1 }
+  expect scene.positions.get(scene.world, gull) == 1
+  scene.reshape(gull)
+  expect scene.changes(reader) == Changes { changed: [tern] }
+}
+
+test "readers don't consume each other's changes or removals" {
+  var scene = Scene.new()
+  (gull, tern, hawk) = (scene.spawn(), scene.spawn(), scene.spawn())
+  (fast, slow) = (scene.renderer(), scene.renderer())
+  scene.move(gull)
+  scene.world.despawn(hawk)
+  expect scene.changes(fast) == Changes { removed: [hawk], changed: [gull] }
+  scene.move(tern)
+  expect scene.changes(fast) == Changes { changed: [tern] }
+  expect scene.changes(slow) == Changes { removed: [hawk], changed: [gull, tern] }
+  expect scene.changes(slow) == Changes {}
+}
+
+test "an entity that reuses a slot is new, and one that came and went isn't reported" {
+  var scene = Scene.new()
+  gull = scene.spawn()
+  reader = scene.renderer()
+  scene.world.despawn(gull)
+  scene.world.despawn(scene.spawn())
+  tern = scene.spawn()
+  expect tern.slot == gull.slot
+  expect scene.changes(reader) == Changes { removed: [gull], added: [tern] }
+}
+
+test "a move that was made without a shape isn't lost" {
+  var scene = Scene.new()
+  gull = scene.spawn()
+  reader = scene.renderer()
+  scene.remove_shape(gull)
+  expect scene.changes(reader) == Changes { removed: [gull] }
+  scene.move(gull)
+  expect scene.changes(reader) == Changes {}
+  scene.reshape(gull)
+  expect scene.changes(reader) == Changes { added: [gull] }
+
+  scene.remove_shape(gull)
+  scene.reshape(gull)
+  expect scene.changes(reader) == Changes { removed: [gull], added: [gull] }
+}
+
+test "two conditions on change need both, while any_changed needs one" {
+  var scene = Scene.new()
+  (gull, tern, hawk) = (scene.spawn(), scene.spawn(), scene.spawn())
+  both = scene.world.register([:changed(scene.positions.id), :changed(scene.shapes.id)])
+  either = scene.world.register([:any_changed([scene.positions.id, scene.shapes.id])])
+  expect scene.changes(both) == scene.changes(either)
+
+  scene.move(gull)
+  scene.reshape(gull)
+  scene.move(tern)
+  scene.remove_shape(hawk)
+  expect scene.changes(both) == Changes { removed: [hawk], changed: [gull] }
+  expect scene.changes(either) == Changes { changed: [gull, tern, hawk] }
+}
+
+test "a reader can ask for one rescan" {
+  var scene = Scene.new()
+  (gull, tern) = (scene.spawn(), scene.spawn())
+  reader = scene.renderer()
+  scene.world.despawn(gull)
+  scene.world.request_rescan(reader)
+  expect scene.world.read(reader) == :rescan(Rescan { removed: [gull], matching: [tern] })
+  expect scene.changes(reader) == Changes {}
+}
+
+test "an unregistered reader can't read in the place of a later one" {
+  var scene = Scene.new()
+  first = scene.renderer()
+  expect scene.world.unregister(first)
+  second = scene.renderer()
+  gull = scene.spawn()
+  expect scene.world.read(first) fails Unregistered {}
+  expect scene.world.request_rescan(first) fails Unregistered {}
+  expect not scene.world.unregister(first)
+  expect scene.changes(second) == Changes { added: [gull] }
+}
