@@ -1,0 +1,168 @@
+// Takes the same steps in a world and in the model, and compares every answer.
+import random
+import ticks { Changes, Condition, Despawned, Entity, Reader, Report, Rescan, Table, World }
+import ./model { Kind, Model, Rule, sorted }
+
+// The test's entities take these slots, which are at the edges of blocks and regions.
+const slots = [0, 1, 63, 64, 4095, 4096]
+
+type Actor = Int where 0 <= it < 6
+type Rules = List<Rule> where it.size <= 3
+
+type Step =
+  | respawn(Actor)
+  | despawn(Actor)
+  | set(Actor, Kind)
+  | change(Actor, Kind)
+  | remove(Actor, Kind)
+  | register(Rules)
+  | read(u8)
+  | request_rescan(u8)
+
+type Pair {
+  world: World,
+  tables: List<Table<Int>>,
+  actors: List<Entity>,
+  readers: List<Reader> = [],
+  model: Model = Model.new(),
+  next_value: Int = 0,
+  rescans: Int = 0,
+}
+
+fn Pair.new() -> Pair {
+  var world = World.new()
+  tables = List.filled_by(3, _ => Table<Int>.new(edit world))
+  crowd = List.filled_by(4097, _ => world.spawn())
+  actors = slots.map(slot => crowd[slot])
+  for entity in crowd.filter(entity => not actors.has(entity)) { world.despawn(entity) }
+
+  var pair = Pair { world, tables, actors }
+  for actor in actors { pair.model.spawn(actor) }
+  pair
+}
+
+fn Pair.apply(edit self, step: Step) {
+  @next_value += 1
+  match step {
+    :respawn(actor) => {
+      @apply(:despawn(actor))
+      @actors[actor] = @world.spawn()
+      @model.spawn(@actors[actor])
+    }
+    :despawn(actor) => expect @world.despawn(@actors[actor]) == @model.despawn(@actors[actor])
+    :set(actor, kind) => @set(@actors[actor], kind)
+    :change(actor, kind) => @change(@actors[actor], kind)
+    :remove(actor, kind) => {
+      entity = @actors[actor]
+      expect @tables[kind].remove(edit @world, entity) == @model.remove(entity, kind)
+    }
+    :register(rules) => {
+      @readers.push(@world.register(rules.map(rule => @condition(rule))))
+      @model.register(rules)
+    }
+    :read(pick) => @compare_reports(Int(pick) % @readers.size)
+    :request_rescan(pick) => {
+      @world.request_rescan(@readers[Int(pick) % @readers.size])
+      @model.request_rescan(Int(pick) % @readers.size)
+    }
+  }
+}
+
+fn Pair.set(edit self, entity: Entity, kind: Kind) {
+  if @model.alive.has(entity) {
+    @tables[kind].set(edit @world, entity, @next_value)
+    @model.set(entity, kind, @next_value)
+  } else {
+    expect @tables[kind].set(edit @world, entity, @next_value) fails Despawned { .. }
+  }
+}
+
+fn Pair.change(edit self, entity: Entity, kind: Kind) {
+  expect @tables[kind].get(@world, entity) == @model.components.get((entity, kind))
+  if edit @tables[kind].change(edit @world, entity) is some(value) { value = @next_value }
+  if @model.components.has((entity, kind)) { @model.set(entity, kind, @next_value) }
+}
+
+fn Pair.condition(self, rule: Rule) -> Condition {
+  match rule {
+    :present(kind) => :present(@tables[kind].id)
+    :absent(kind) => :absent(@tables[kind].id)
+    :changed(kind) => :changed(@tables[kind].id)
+    :any_changed(a, b) => :any_changed([@tables[a].id, @tables[b].id])
+  }
+}
+
+// Removals come in no particular order.
+fn Pair.compare_reports(edit self, index: Size) {
+  report: Report = match @world.read(@readers[index]) {
+    :changes(changes) => :changes(Changes { ..changes, removed: sorted(changes.removed) })
+    :rescan(rescan) => :rescan(Rescan { ..rescan, removed: sorted(rescan.removed) })
+  }
+
+  expect report == @model.read(index)
+  if report is :rescan(_) { @rescans += 1 }
+}
+
+fn Pair.compare_everything(edit self) {
+  for index in 0..@readers.size { @compare_reports(index) }
+  for entity in @actors {
+    for kind in 0..3 {
+      expect @tables[kind].get(@world, entity) == @model.components.get((entity, kind))
+    }
+  }
+}
+
+fn random_edit(edit rng: random.Rng) -> Step {
+  (actor, kind) = (rng.below(6), rng.below(3))
+  match rng.below(16) {
+    0 => :despawn(actor)
+    1 | 2 => :respawn(actor)
+    3 | 4 => :remove(actor, kind)
+    5..=10 => :set(actor, kind)
+    else => :change(actor, kind)
+  }
+}
+
+test "any steps give the model's reports" (rules: Rules, steps: List<Step>) {
+  var pair = Pair.new()
+  pair.apply(:register(rules))
+  pair.apply(:read(0))
+  for step in steps { pair.apply(step) }
+  pair.compare_everything()
+}
+
+test "readers that run at different rates get the model's reports" (
+  queries: [Rules; 4],
+  seed: u32,
+) {
+  var pair = Pair.new(), rng = random.new(seed)
+  for rules in queries { pair.apply(:register(rules)) }
+  for frame in 0..300 {
+    pair.apply(random_edit(edit rng))
+    for index, period in [1, 3, 10, 50] {
+      if frame % period == 0 { pair.compare_reports(index) }
+    }
+  }
+
+  pair.compare_everything()
+}
+
+test "the reports are the model's as the counters wrap" {
+  set_time_limit(120s)
+
+  var pair = Pair.new(), rng = random.new(1)
+  pair.apply(:register([:changed(0)]))
+  for _ in 0..3 { pair.apply(:register([:changed(0), :absent(1)])) }
+  for frame in 0..=140_000 {
+    // The first table ticks in every frame, and the other edits are rare, so that stamps grow old.
+    if frame % 4000 == 0 { pair.apply(random_edit(edit rng)) }
+    if not pair.model.alive.has(pair.actors[1]) { pair.apply(:respawn(1)) }
+    pair.apply(:set(1, 0))
+    for index, period in [1, 7000, 60_000, 65_536] {
+      if frame % period == 0 { pair.compare_reports(index) }
+    }
+  }
+
+  pair.compare_everything()
+  expect pair.rescans == 2
+}
