@@ -29,12 +29,24 @@ type Region {
   blocks: [Block; 64] = [Block {}; 64],
 }
 
-pub type Stamps { pub readonly latest: Tick, is_sealed: Bool, regions: List<Region> }
+pub type Stamps { pub readonly latest: Tick, pub readonly is_sealed: Bool, regions: List<Region> }
+  claim every region in @regions { region.is_valid(@latest) }
 
 pub fn Stamps.new() -> Stamps { Stamps { latest: 0, is_sealed: true, regions: [] } }
 
 // Records that a slot was touched after every tick that has been sealed.
 pub fn Stamps.touch(edit self, slot: u32) {
+  claim @latest == old @latest + Int(old @is_sealed) and not @is_sealed
+  claim @tick_of(slot) == @latest
+  claim every other: u32 {
+    other == slot or only_aged((old self).tick_of(other), @tick_of(other), @latest)
+  }
+
+  claim every block: u32 {
+    @tick_of_block(block)
+      == if block == slot / 64 { @latest } else { (old self).tick_of_block(block) }
+  }
+
   if @is_sealed {
     @latest += 1
     @is_sealed = false
@@ -57,6 +69,11 @@ pub fn Stamps.remembers(self, since: Tick) -> Bool { @latest - since <= max_look
 
 // Returns the blocks of a region that were touched after a tick.
 pub simd fn Stamps.blocks_touched(self, region_index: Size, since: Tick) -> u64 {
+  claim every block in 0..64 {
+    has_bit(result, block) == (@tick_of_block(region_index * 64 + block) > since)
+  }
+
+  proof zero_has_no_bits()
   region = @regions.get(region_index) else return 0
   if region.latest <= since { return 0 }
   masks.bitmask_x64(block => region.block_latest[block] > since)
@@ -65,7 +82,11 @@ pub simd fn Stamps.blocks_touched(self, region_index: Size, since: Tick) -> u64 
 // Returns the slots of a block that were touched after a tick.
 pub simd fn Stamps.slots_touched(self, block_index: Size, since: Tick) -> u64 {
   require @remembers(since)
+  claim every lane in 0..64 {
+    has_bit(result, lane) == (@tick_of(block_index * 64 + lane) > since)
+  }
 
+  proof zero_has_no_bits()
   region = @regions.get(block_index / blocks_per_region) else return 0
   block = block_index % blocks_per_region
   if region.block_latest[block] <= since { return 0 }
@@ -74,6 +95,11 @@ pub simd fn Stamps.slots_touched(self, block_index: Size, since: Tick) -> u64 {
 
 fn Region.touch(edit self, offset: Int, now: Tick) {
   require 0 <= offset < slots_per_region
+  proved require @is_valid(now)
+  claim @is_valid(now) and @tick_of(offset) == now
+  claim every other in 0..slots_per_region {
+    other == offset or only_aged((old self).tick_of(other), @tick_of(other), now)
+  }
 
   block = offset / slots_per_block
   @latest = now
@@ -83,11 +109,22 @@ fn Region.touch(edit self, offset: Int, now: Tick) {
 
 // A block deals with the wrap only when it's touched, so there's never a pause to sweep them all.
 fn Block.touch(edit self, lane: Lane64, now: Tick) {
+  proved require @floor <= now
+  claim @floor == old @floor or @floor == now - max_lookback
+  claim @tick_of(lane) == now
+  claim every other in 0..64 {
+    other == lane or @tick_of(other) == max((old self).tick_of(other), @floor)
+  }
+
   if now - @floor > stamp_span { @raise_floor(now - max_lookback) }
   @stamps[lane] = u16.wrap(now)
 }
 
 fn Block.raise_floor(edit self, floor: Tick) {
+  proved require floor >= @floor
+  claim @floor == floor
+  claim every lane in 0..64 { @tick_of(lane) == max((old self).tick_of(lane), floor) }
+
   for lane in 0..slots_per_block {
     if @height(lane) < floor - @floor { @stamps[lane] = u16.wrap(floor) }
   }
@@ -96,9 +133,57 @@ fn Block.raise_floor(edit self, floor: Tick) {
 }
 
 inline fn Block.touched(self, since: Tick) -> u64 {
+  proved require @floor <= since <= @floor + stamp_span
+  claim every lane in 0..64 { has_bit(result, lane) == (@tick_of(lane) > since) }
+
   seen = u16(since - @floor)
   masks.bitmask_x64(lane => @height(lane) > seen)
 }
 
 // How many ticks a stamp is ahead of the floor.
 inline fn Block.height(self, lane: Lane64) -> u16 { @stamps[lane] -% u16.wrap(@floor) }
+
+// The claims above are written in terms of these definitions, which are never compiled.
+
+// The tick that a slot's stamp stands for.
+pub spec fn Stamps.tick_of(self, slot: Int) -> Int {
+  if 0 <= slot and slot / 4096 < @regions.size {
+    @regions[slot / 4096].tick_of(slot % 4096)
+  } else {
+    0
+  }
+}
+
+// The tick at which any slot of a block was last touched.
+pub spec fn Stamps.tick_of_block(self, block: Int) -> Int {
+  if 0 <= block and block / 64 < @regions.size {
+    @regions[block / 64].block_latest[block % 64]
+  } else {
+    0
+  }
+}
+
+spec fn Region.tick_of(self, offset: Int) -> Int {
+  if 0 <= offset < 4096 { @blocks[offset / 64].tick_of(offset % 64) } else { 0 }
+}
+
+spec fn Block.tick_of(self, lane: Int) -> Int {
+  if 0 <= lane < 64 { @floor + @height(lane) } else { 0 }
+}
+
+// A stamp may be moved forward, but only among the ticks that are too old to be asked about.
+pub spec fn only_aged(before: Int, after: Int, now: Int) -> Bool {
+  after == before or before <= after <= now - max_lookback
+}
+
+spec fn Region.is_valid(self, now: Int) -> Bool {
+  @latest <= now and every block in 0..64 {
+    @block_latest[block] <= @latest and @blocks[block].is_valid(@block_latest[block])
+  }
+}
+
+spec fn Block.is_valid(self, latest: Int) -> Bool {
+  latest <= @floor + stamp_span
+    and (@floor == 0 or @floor <= latest - max_lookback)
+    and every lane in 0..64 { @tick_of(lane) <= latest }
+}

@@ -1,0 +1,48 @@
+// Laws about whole histories of calls. This file is only here for its proofs, and the package's
+// users can't import it.
+import ./core/stamps { Stamps }
+
+// All that can happen to a table's stamps: a write, or the run of some reader.
+pub type Event = touch(u32) | seal
+
+// What a reader finds out about one slot when it wakes.
+pub data Finding { visits_block: Bool, finds_slot: Bool }
+
+// A reader runs, sleeps through any events, and then looks for one slot, unless it has to rescan.
+pub fn sleep_then_look(edit stamps: Stamps, events: [Event], slot: u32) -> Finding? {
+  // It finds the slot exactly if that was touched, whatever the other readers did.
+  claim if result is some(finding) { finding.finds_slot == events.has(:touch(slot)) }
+
+  // It visits the slot's block exactly if something in there was touched.
+  claim if result is some(finding) {
+    finding.visits_block == events.any(event => event is :touch(other) and other / 64 == slot / 64)
+  }
+
+  // It only has to rescan after more than 60,000 ticks, which takes 60,000 runs of other readers.
+  claim (result is none) == (stamps.latest - old stamps.latest > 60_000)
+  claim if result is none { events.count(event => event is :seal) >= 60_000 }
+
+  since = stamps.seal()
+  for at, event in events {
+    invariant since <= stamps.latest and (stamps.is_sealed or since < stamps.latest)
+    invariant stamps.latest - since + Int(stamps.is_sealed)
+      <= 1 + events[..at].count(earlier => earlier is :seal)
+    invariant if stamps.remembers(since) {
+      (stamps.tick_of(slot) > since) == events[..at].has(:touch(slot))
+    }
+
+    invariant (stamps.tick_of_block(slot / 64) > since)
+      == events[..at].any(earlier => earlier is :touch(other) and other / 64 == slot / 64)
+
+    match event {
+      :touch(other) => stamps.touch(other)
+      :seal => _ = stamps.seal()
+    }
+  }
+
+  if not stamps.remembers(since) { return none }
+  Finding {
+    visits_block: (stamps.blocks_touched(slot / 4096, since) >> (slot / 64 % 64)) & 1 == 1,
+    finds_slot: (stamps.slots_touched(slot / 64, since) >> (slot % 64)) & 1 == 1,
+  }
+}
