@@ -1,5 +1,6 @@
 // Laws about whole histories of calls. This file is only here for its proofs, and the package's
 // users can't import it.
+import ./core/entities { Entities, Entity }
 import ./core/stamps { Stamps }
 
 // All that can happen to a table's stamps: a write, or the run of some reader.
@@ -45,4 +46,25 @@ pub fn sleep_then_look(edit stamps: Stamps, events: [Event], slot: u32) -> Findi
     visits_block: (stamps.blocks_touched(slot / 4096, since) >> (slot / 64 % 64)) & 1 == 1,
     finds_slot: (stamps.slots_touched(slot / 64, since) >> (slot % 64)) & 1 == 1,
   }
+}
+
+pub type LifeEvent = spawn | despawn(Entity)
+
+// An entity is despawned, any events follow, and then another is spawned, perhaps in its slot.
+pub fn despawn_then_spawn(edit entities: Entities, gone: Entity, events: [LifeEvent]) -> Entity {
+  require entities.is_alive(gone)
+  claim not entities.is_alive(gone)
+  claim if succeeds { result != gone and entities.is_alive(result) }
+
+  _ = entities.despawn(gone)
+  for event in events {
+    invariant entities.has_reached(gone) and not entities.is_alive(gone)
+
+    match event {
+      :spawn => _ = entities.spawn()
+      :despawn(other) => _ = entities.despawn(other)
+    }
+  }
+
+  entities.spawn()
 }

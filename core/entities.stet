@@ -5,7 +5,7 @@
 const retired: u32 = 0xffff_ffff
 
 // Names one entity for good. One that reuses its slot has a later generation.
-pub type Entity { pub readonly slot: u32, pub readonly generation: u32 }
+pub type Entity { pub readonly slot: u32, pub readonly generation: u32 } where generation % 2 == 0
 
 Entity is Equal
 
@@ -20,13 +20,37 @@ Full is Shown {
   fn text(self) -> Text { "the world has no slots left" }
 }
 
-// A vacant slot already has the generation of its next entity, which nobody has been given yet.
+// A slot's generation is even while it's in use, and odd while it's vacant. So even an entity from
+// a copy of the world can't pass for alive in a vacant slot.
 pub type Entities { generations: List<u32> = [], vacant: List<u32> = [] }
+  claim every slot in @vacant {
+    slot < @generations.size and @generations[slot] % 2 == 1 and @generations[slot] != retired
+  }
+
+  claim every i in 0..@vacant.size {
+    every j in 0..i { @vacant[i] != @vacant[j] }
+  }
 
 pub fn Entities.new() -> Entities { Entities {} }
 
 pub fn Entities.spawn(edit self) -> Entity fails Full {
-  if @vacant.pop() is some(slot) { return @in_slot(slot) }
+  claim fails == (old @vacant.size == 0 and old @generations.size >= 1 << 32)
+  claim if succeeds { @is_alive(result) and not (old self).has_reached(result) }
+  claim if succeeds {
+    every other: Entity {
+      other == result or @is_alive(other) == (old self).is_alive(other)
+    }
+  }
+
+  claim every other: Entity {
+    if (old self).has_reached(other) { @has_reached(other) }
+  }
+
+  if @vacant.pop() is some(slot) {
+    @generations[slot] += 1
+    return @in_slot(slot)
+  }
+
   slot = u32.of(@generations.size) else fail Full {}
   @generations.push(0)
   @in_slot(slot)
@@ -34,6 +58,15 @@ pub fn Entities.spawn(edit self) -> Entity fails Full {
 
 // Returns false if the entity was already gone.
 pub fn Entities.despawn(edit self, entity: Entity) -> Bool {
+  claim result == (old self).is_alive(entity)
+  claim every other: Entity {
+    @is_alive(other) == (other != entity and (old self).is_alive(other))
+  }
+
+  claim every other: Entity {
+    if (old self).has_reached(other) { @has_reached(other) }
+  }
+
   if not @is_alive(entity) { return false }
   @generations[entity.slot] += 1
   if @generations[entity.slot] != retired { @vacant.push(entity.slot) }
@@ -49,4 +82,9 @@ pub fn Entities.slot_count(self) -> Size { @generations.size }
 // Returns the entity in a slot, which the caller knows to be in use.
 pub fn Entities.in_slot(self, slot: u32) -> Entity {
   Entity { slot, generation: @generations[slot] }
+}
+
+// Whether an entity's slot has got as far as its generation, as it has for any that was handed out.
+pub spec fn Entities.has_reached(self, entity: Entity) -> Bool {
+  entity.slot < @generations.size and entity.generation <= @generations[entity.slot]
 }

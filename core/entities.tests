@@ -3,16 +3,25 @@ test "an entity that reuses a slot isn't the one before it" {
   first = entities.spawn()
   expect entities.despawn(first)
   second = entities.spawn()
-  expect "{first} {second}" == "0v0 0v1"
+  expect "{first} {second}" == "0v0 0v2"
   expect not entities.despawn(first)
   expect entities.is_alive(second) and not entities.is_alive(first)
 }
 
 test "a slot is retired before its generation can wrap" {
-  var entities = Entities { generations: [retired - 1], vacant: [0] }
+  var entities = Entities { generations: [retired - 2], vacant: [0] }
   last = entities.spawn()
   expect entities.despawn(last)
   expect entities.spawn().slot == 1 and not entities.is_alive(last)
+}
+
+test "an entity from a copy of the world can't free a vacant slot again" {
+  var entities = Entities.new()
+  expect entities.despawn(entities.spawn())
+  var future = copy entities
+  stranger = future.spawn()
+  expect not entities.is_alive(stranger) and not entities.despawn(stranger)
+  expect entities.spawn().slot == 0 and entities.spawn().slot == 1
 }
 
 type Step = spawn | despawn(u8)
