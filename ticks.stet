@@ -172,14 +172,14 @@ pub fn Table.has(self, world: World, entity: Entity) -> Bool {
 pub fn Table.get(self, world: World, entity: Entity) -> read T? {
   from self
 
-  if @has(world, entity) { @components.get(entity.slot) } else { none }
+  if @has(world, entity) { @stored(entity) } else { none }
 }
 
 // Lends a component to be edited in place. That counts as a change even if it's left as it was.
 pub fn Table.change(edit self, edit world: World, entity: Entity) -> edit T? {
   if not @has(world, entity) { return none }
   world.columns[@id.column].write(entity.slot)
-  try @components.get(entity.slot)
+  @stored(entity)
 }
 
 // Gives an entity a component, or replaces the one that it has.
@@ -195,7 +195,7 @@ pub fn Table.set(edit self, edit world: World, entity: Entity, take component: T
 // Takes a component away from an entity, and returns it.
 pub fn Table.remove(edit self, edit world: World, entity: Entity) -> T? {
   if not world.is_alive(entity) or not world.columns[@id.column].remove(entity.slot) { return none }
-  @components.remove(entity.slot)
+  some(@components.remove(entity.slot) else panic(out_of_step))
 }
 
 // Frees the components of despawned entities now. Otherwise the next `set` does. Nothing can read
@@ -203,3 +203,10 @@ pub fn Table.remove(edit self, edit world: World, entity: Entity) -> T? {
 pub fn Table.drop_despawned(edit self, edit world: World) {
   while world.orphans[@id.column].pop() is some(slot) { _ = @components.remove(slot) }
 }
+
+// Returns a component that the world says is there.
+fn Table.stored(self, entity: Entity) -> edit T {
+  @components.get(entity.slot) else panic(out_of_step)
+}
+
+const out_of_step = "the table is from another world, or was copied without its world"

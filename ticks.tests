@@ -1,3 +1,6 @@
+import sim
+import tasks
+
 test "tables of different types keep their own components" {
   var world = World.new()
   var names = Table<Text>.new(edit world), ages = Table<Int>.new(edit world)
@@ -75,4 +78,14 @@ test "a query finds the entities that have the right components, in every block"
   expect world.matching([:changed(twos.id), :present(threes.id)])
     == alive.filter(entity => entity.slot % 6 == 0 and entity.slot < 1000)
   expect world.matching([:present(twos.id), :absent(twos.id)]).is_empty()
+}
+
+test "a table that has fallen behind its world doesn't pass a component off as missing" {
+  var world = World.new()
+  var names = Table<Text>.new(edit world)
+  stale = copy names
+  gull = world.spawn()
+  names.set(edit world, gull, "Gull")
+  sim.allow_panics(1)
+  expect tasks.isolated(() => stale.get(world, gull) is none) fails tasks.StopReport { .. }
 }

@@ -90,3 +90,14 @@ test "an unregistered reader can't read in the place of a later one" {
   expect not scene.world.unregister(first)
   expect scene.changes(second) == Changes { added: [gull] }
 }
+
+test "a copy of a world and its tables is a snapshot, with its readers' places" {
+  var scene = Scene.new()
+  gull = scene.spawn()
+  reader = scene.renderer()
+  scene.move(gull)
+  var snapshot = copy scene
+  scene.world.despawn(gull)
+  expect scene.changes(reader) == Changes { removed: [gull] }
+  expect snapshot.changes(reader) == Changes { changed: [gull] }
+}
