@@ -12,9 +12,20 @@
 ## Rules that must always hold
 1. A reader never misses a change, even when the counter wraps. If it has slept too long for the
    stamps to tell, it's told to rescan.
-2. A reader is given only what changed since its own last run, and isn't told to rescan sooner than
-   it has to be.
+2. A reader is given only what changed since its own last run, and isn't told to rescan unless it
+   slept too long or asked to.
 3. A removal is remembered until every reader that knew the entity has seen it.
 4. An entity that reuses a slot is reported as new, and is never mistaken for the one before it.
 5. Readers never consume each other's changes.
 6. A run doesn't look inside a block that nothing has touched.
+
+## Other rules
+- `set` and `change` count as a change even if the value ends up the same.
+- `added`, `changed` and `matching` are in the order of their slots. `removed` is in no set order.
+- A reader that has never run isn't told to rescan, however long ago it was registered.
+- A query with no `:present` or `:changed` ranges over every living entity, and spawns and despawns
+  then count toward its reader's sleep as a table's additions and removals do.
+- Reading with an unregistered reader fails, and no later reader takes over its identity.
+- A world has 2^32 slots, and a slot is retired after 2^31 entities. `spawn` fails when none is left.
+- If a world says that an entity has a component and the table lacks it, because the two were
+  copied apart, the call panics.
