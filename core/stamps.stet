@@ -73,7 +73,6 @@ pub simd fn Stamps.blocks_touched(self, region_index: Size, since: Tick) -> u64 
     has_bit(result, block) == (@tick_of_block(region_index * 64 + block) > since)
   }
 
-  proof zero_has_no_bits()
   region = @regions.get(region_index) else return 0
   if region.latest <= since { return 0 }
   masks.bitmask_x64(block => region.block_latest[block] > since)
@@ -86,7 +85,6 @@ pub simd fn Stamps.slots_touched(self, block_index: Size, since: Tick) -> u64 {
     has_bit(result, lane) == (@tick_of(block_index * 64 + lane) > since)
   }
 
-  proof zero_has_no_bits()
   region = @regions.get(block_index / blocks_per_region) else return 0
   block = block_index % blocks_per_region
   if region.block_latest[block] <= since { return 0 }
