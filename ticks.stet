@@ -176,6 +176,7 @@ pub fn Table.get(self, world: World, entity: Entity) -> read T? {
 }
 
 // Lends a component to be edited in place. That counts as a change even if it's left as it was.
+// It's stamped as it's lent, so finish the edit before the next `read`.
 pub fn Table.change(edit self, edit world: World, entity: Entity) -> edit T? {
   if not @has(world, entity) { return none }
   world.columns[@id.column].write(entity.slot)
