@@ -1,4 +1,4 @@
-import ticks { Changes, Entity, Reader, Rescan }
+import ticks { Changes, Condition, Entity, Reader, Report, Rescan }
 import ./scene { Scene }
 
 // Makes the positions tick, by moving an entity and running a reader that has to see each move.
@@ -59,4 +59,76 @@ test "runs without edits, and edits without runs, don't age a reader" {
   for _ in 0..70_000 { scene.move(gull) }
   for _ in 0..70_000 { _ = scene.changes(busy) }
   expect scene.changes(sleeper) == Changes { changed: [gull] }
+}
+
+// Has a reader sleep while `stir` is called before each of another's runs, and returns its report.
+fn sleep_through(
+  edit scene: Scene,
+  query: [Condition],
+  ticks: Size,
+  stir: fn(edit Scene),
+) -> Report {
+  (busy, sleeper) = (scene.world.register(query), scene.world.register(query))
+  _ = scene.changes(sleeper)
+  for _ in 0..ticks {
+    stir(edit scene)
+    _ = scene.changes(busy)
+  }
+
+  scene.world.read(sleeper)
+}
+
+test "additions and removals alone age a reader, in a table that has to be present or absent" {
+  var scene = Scene.new()
+  (gull, tern) = (scene.spawn(), scene.spawn())
+  scene.remove_shape(tern)
+  wants_shape = each(true, false)
+  shape: Condition = if wants_shape { :present(scene.shapes.id) } else { :absent(scene.shapes.id) }
+  ticks = each(60_000, 60_001)
+  report = sleep_through(edit scene, [:present(scene.positions.id), shape], ticks, (edit awake) => {
+    awake.remove_shape(gull)
+    awake.reshape(gull)
+  })
+
+  if ticks == 60_001 {
+    expect report
+      == :rescan(Rescan { removed: [], matching: [if wants_shape { gull } else { tern }] })
+  } else if wants_shape {
+    expect report == :changes(Changes { removed: [gull], added: [gull] })
+  } else {
+    expect report == :changes(Changes {})
+  }
+}
+
+test "spawns and despawns age a reader of every entity, and no other" {
+  var scene = Scene.new()
+  gull = scene.spawn()
+  renderer = scene.renderer()
+  ticks = each(60_000, 60_001)
+  report = sleep_through(edit scene, [], ticks, (edit awake) => {
+    awake.world.despawn(awake.world.spawn())
+  })
+
+  if ticks == 60_001 {
+    expect report == :rescan(Rescan { removed: [], matching: [gull] })
+  } else {
+    expect report == :changes(Changes {})
+  }
+
+  expect scene.changes(renderer) == Changes {}
+}
+
+test "any one of the tables that a reader watches is enough to age it" {
+  var scene = Scene.new()
+  gull = scene.spawn()
+  (busy, quiet) = (scene.positions.id, scene.shapes.id)
+  query: List<Condition> = match each(0..4) {
+    0 => [:any_changed([busy, quiet])]
+    1 => [:any_changed([quiet, busy])]
+    2 => [:changed(busy), :changed(quiet)]
+    else => [:changed(quiet), :changed(busy)]
+  }
+
+  report = sleep_through(edit scene, query, 60_001, (edit awake) => awake.move(gull))
+  expect report == :rescan(Rescan { removed: [], matching: [gull] })
 }
