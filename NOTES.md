@@ -22,6 +22,7 @@
 ## Other rules
 - `set` and `change` count as a change even if the value ends up the same.
 - `added`, `changed` and `matching` are in the order of their slots. `removed` is in no set order.
+- An `:any_changed` with no tables is never met, so its reader hears only of additions and removals.
 - A reader that has never run isn't told to rescan, however long ago it was registered.
 - A query with no `:present` or `:changed` ranges over every living entity, and spawns and despawns
   then count toward its reader's sleep as a table's additions and removals do.

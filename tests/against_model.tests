@@ -88,7 +88,7 @@ fn Pair.condition(self, rule: Rule) -> Condition {
     :present(kind) => :present(@tables[kind].id)
     :absent(kind) => :absent(@tables[kind].id)
     :changed(kind) => :changed(@tables[kind].id)
-    :any_changed(a, b) => :any_changed([@tables[a].id, @tables[b].id])
+    :any_changed(kinds) => :any_changed(kinds.map(kind => @tables[kind].id))
   }
 }
 

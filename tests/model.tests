@@ -3,7 +3,8 @@
 import ticks { Changes, Entity, Report, Rescan }
 
 pub type Kind = Int where 0 <= it < 3
-pub type Rule = present(Kind) | absent(Kind) | changed(Kind) | any_changed(Kind, Kind)
+pub type Kinds = List<Kind> where it.size <= 4
+pub type Rule = present(Kind) | absent(Kind) | changed(Kind) | any_changed(Kinds)
 
 // What makes a table tick: any write, or just a component's or an entity's coming and going.
 type Activity = writes(Kind) | membership(Kind) | lives
@@ -72,7 +73,7 @@ fn Model.matches(self, rules: [Rule], entity: Entity) -> Bool {
   @alive.has(entity) and rules.all(rule => match rule {
     :present(kind) | :changed(kind) => @components.has((entity, kind))
     :absent(kind) => not @components.has((entity, kind))
-    :any_changed(_, _) => true
+    :any_changed(_) => true
   })
 }
 
@@ -101,7 +102,7 @@ pub fn Model.read(edit self, index: Size) -> Report {
 fn Routine.saw_change(self, entity: Entity) -> Bool {
   verdicts = @rules.filter_map(rule => match rule {
     :changed(kind) => some(@written.has((entity, kind)))
-    :any_changed(a, b) => some(@written.has((entity, a)) or @written.has((entity, b)))
+    :any_changed(kinds) => some(kinds.any(kind => @written.has((entity, kind))))
     :present(_) | :absent(_) => none
   })
 
@@ -114,7 +115,7 @@ fn followed_by(rules: [Rule]) -> List<Activity> {
     match rule {
       :present(kind) | :absent(kind) => followed.push(:membership(kind))
       :changed(kind) => followed.extend([:membership(kind), :writes(kind)])
-      :any_changed(a, b) => followed.extend([:writes(a), :writes(b)])
+      :any_changed(kinds) => for kind in kinds { followed.push(:writes(kind)) }
     }
   }
 

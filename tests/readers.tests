@@ -1,4 +1,4 @@
-import ticks { Changes, Rescan, Unregistered }
+import ticks { Changes, Rescan, Table, Unregistered }
 import ./scene { Scene }
 
 test "a reader starts with all that matches, and is then given only what changed" {
@@ -67,6 +67,19 @@ test "two conditions on change need both, while any_changed needs one" {
   scene.remove_shape(hawk)
   expect scene.changes(both) == Changes { removed: [hawk], changed: [gull] }
   expect scene.changes(either) == Changes { changed: [gull, tern, hawk] }
+}
+
+test "any_changed hears of every table in its list, and of nothing if that's empty" {
+  var scene = Scene.new()
+  var tables = List.filled_by(9, _ => Table<Int>.new(edit scene.world))
+  gull = scene.spawn()
+  wide = scene.world.register([:any_changed(tables.map(each_table => each_table.id))])
+  empty = scene.world.register([:any_changed([])])
+  expect scene.changes(wide) == scene.changes(empty)
+
+  tables[each(0..9)].set(edit scene.world, gull, 1)
+  expect scene.changes(wide) == Changes { changed: [gull] }
+  expect scene.changes(empty) == Changes {}
 }
 
 test "a reader can ask for one rescan" {
