@@ -24,6 +24,22 @@ test "a run visits only the blocks in which something that it asks about happene
   expect [0, 1, 2].map(region => tracker.blocks_to_visit(columns, region)) == [1 << 3, 0, 1 << 6]
 }
 
+test "a run doesn't look inside a block that nothing has touched" {
+  (entities, full_columns) = full_world()
+  var columns = full_columns
+  var tracker = Tracker.new(Query { present: [0], absent: [], watched: [[0]] })
+  _ = tracker.read(edit columns, entities)
+
+  // Looking inside a block brings what's known of it up to date, so forgetting it all shows where
+  // the next run looks.
+  tracker.known = SlotSet.new()
+  for block in [3, 63, 130] { columns[0].write(u32(block * 64)) }
+  _ = tracker.read(edit columns, entities)
+  for block in 0..3 * 64 {
+    expect (tracker.known.block(block) != 0) == [3, 63, 130].has(block)
+  }
+}
+
 test "a sleeping reader holds only the removals that it needs, and lets go once it has seen them" {
   var entities = Entities.new(), columns = List.filled(1, Column.new())
   var tracker = Tracker.new(Query { present: [0], absent: [], watched: [] })
