@@ -20,7 +20,7 @@
 6. A run doesn't look inside a block that nothing has touched.
 
 ## Other rules
-- `set` and `change` count as a change even if the value ends up the same.
+- `set` and `change` count as a change even if the value ends up the same, or the closure fails.
 - `added`, `changed` and `matching` are in the order of their slots. `removed` is in no set order.
 - An `:any_changed` with no tables is never met, so its reader hears only of additions and removals.
 - A reader that has never run isn't told to rescan, however long ago it was registered.

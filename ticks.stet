@@ -175,12 +175,21 @@ pub fn Table.get(self, world: World, entity: Entity) -> read T? {
   if @has(world, entity) { @stored(entity) } else { none }
 }
 
-// Lends a component to be edited in place. That counts as a change even if it's left as it was.
-// It's stamped as it's lent, so finish the edit before the next `read`.
-pub fn Table.change(edit self, edit world: World, entity: Entity) -> edit T? {
-  if not @has(world, entity) { return none }
+// Has `update` edit a component in place, or returns false if the entity has none. That counts as a
+// change even if the component is left as it was, or if `update` fails.
+//
+// The component isn't returned, since a reader could then run between its stamp and its edit. This
+// call holds the world until `update` is done, so the compiler rules that out.
+pub fn Table.change<T: Owned, E>(
+  edit self,
+  edit world: World,
+  entity: Entity,
+  update: fn(edit T) fails E,
+) -> ignorable Bool fails E {
+  if not @has(world, entity) { return false }
   world.columns[@id.column].write(entity.slot)
-  @stored(entity)
+  update(edit @stored(entity))
+  true
 }
 
 // Gives an entity a component, or replaces the one that it has.

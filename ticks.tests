@@ -7,10 +7,11 @@ test "tables of different types keep their own components" {
   ann = world.spawn()
   names.set(edit world, ann, "Ann")
   expect names.get(world, ann) == "Ann" and not ages.has(world, ann)
-  expect ages.change(edit world, ann) is none and ages.remove(edit world, ann) is none
+  expect not ages.change(edit world, ann, (edit age) => age += 1)
+  expect ages.remove(edit world, ann) is none
 
   ages.set(edit world, ann, 30)
-  if edit ages.change(edit world, ann) is some(age) { age += 1 }
+  expect ages.change(edit world, ann, (edit age) => age += 1)
   names.set(edit world, ann, "Anna")
   expect names.remove(edit world, ann) == "Anna"
   expect names.get(world, ann) is none and ages.get(world, ann) == 31
@@ -24,11 +25,13 @@ test "an entity neither inherits a slot's components nor shares them with the on
   expect world.despawn(gull)
   tern = world.spawn()
   expect tern.slot == gull.slot and names.get(world, tern) is none
-  expect names.change(edit world, tern) is none and names.remove(edit world, tern) is none
+  expect not names.change(edit world, tern, (edit name) => name.clear())
+  expect names.remove(edit world, tern) is none
 
   names.set(edit world, tern, "Tern")
   expect names.set(edit world, gull, "Ghost") fails Despawned { entity: gull }
-  expect names.get(world, gull) is none and names.change(edit world, gull) is none
+  expect names.get(world, gull) is none
+  expect not names.change(edit world, gull, (edit name) => name.clear())
   expect names.remove(edit world, gull) is none and not world.despawn(gull)
   names.drop_despawned(edit world)
   expect names.get(world, tern) == "Tern"

@@ -24,8 +24,7 @@ fn Harbor.launch(edit self, name: Str, y: Int) -> Entity {
 fn Harbor.sail(edit self) {
   for ship in @world.matching([:present(@speeds.id), :present(@positions.id)]) {
     speed = @speeds.get(@world, ship) else panic("it matched")
-    edit position = @positions.change(edit @world, ship) else panic("it matched")
-    position.x += speed
+    @positions.change(edit @world, ship, (edit position) => position.x += speed)
   }
 }
 

@@ -29,8 +29,7 @@ fn Game.time_edits(edit self, reader: Reader, count: Size, rounds: Int) {
 
     start = Clock.monotonic()
     for entity in edited {
-      edit position = @positions.change(edit @world, entity) else panic("it has a position")
-      position += 1
+      @positions.change(edit @world, entity, (edit position) => position += 1)
     }
 
     middle = Clock.monotonic()

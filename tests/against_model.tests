@@ -79,8 +79,9 @@ fn Pair.set(edit self, entity: Entity, kind: Kind) {
 
 fn Pair.change(edit self, entity: Entity, kind: Kind) {
   expect @tables[kind].get(@world, entity) == @model.components.get((entity, kind))
-  if edit @tables[kind].change(edit @world, entity) is some(value) { value = @next_value }
-  if @model.components.has((entity, kind)) { @model.set(entity, kind, @next_value) }
+  was_there = @tables[kind].change(edit @world, entity, (edit value) => value = @next_value)
+  expect was_there == @model.components.has((entity, kind))
+  if was_there { @model.set(entity, kind, @next_value) }
 }
 
 fn Pair.condition(self, rule: Rule) -> Condition {

@@ -8,10 +8,25 @@ test "a reader starts with all that matches, and is then given only what changed
   expect scene.changes(reader) == Changes { added: [gull, tern] }
   expect scene.changes(reader) == Changes {}
 
-  if edit scene.positions.change(edit scene.world, tern) is some(x) { x += 1 }
+  scene.positions.change(edit scene.world, tern, (edit x) => x += 1)
   expect scene.positions.get(scene.world, gull) == 1
   scene.reshape(gull)
   expect scene.changes(reader) == Changes { changed: [tern] }
+}
+
+data Aground {}
+
+test "an edit that fails halfway is still reported" {
+  var scene = Scene.new()
+  gull = scene.spawn()
+  reader = scene.renderer()
+  expect scene.positions.change(edit scene.world, gull, (edit x) => {
+    x = 2
+    fail Aground {}
+  }) fails Aground {}
+
+  expect scene.positions.get(scene.world, gull) == 2
+  expect scene.changes(reader) == Changes { changed: [gull] }
 }
 
 test "readers don't consume each other's changes or removals" {
