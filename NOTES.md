@@ -8,6 +8,8 @@
   It does, as added. Otherwise a move that was made before the shape arrived would be lost for good.
 - **Does a routine see its own edits?** It does, on its next run, since a reader never misses a
   change and the package doesn't know who made one.
+- **May the package ask its users for a grant?** It asks for `Random`. Two worlds that were built in
+  the same way are otherwise equal values, and couldn't refuse each other's tables and readers.
 
 ## Rules that must always hold
 1. A reader never misses a change, even when the counter wraps. If it has slept too long for the
@@ -18,6 +20,7 @@
 4. An entity that reuses a slot is reported as new, and is never mistaken for the one before it.
 5. Readers never consume each other's changes.
 6. A run doesn't look inside a block that nothing has touched.
+7. A component can only be edited during a call that stamps it, in the table's own world.
 
 ## Other rules
 - `set` and `change` count as a change even if the value ends up the same, or the closure fails.
@@ -28,5 +31,3 @@
   then count toward its reader's sleep as a table's additions and removals do.
 - Reading with an unregistered reader fails, and no later reader takes over its identity.
 - A world has 2^32 slots, and a slot is retired after 2^31 entities. `spawn` fails when none is left.
-- If a world says that an entity has a component and the table lacks it, because the two were
-  copied apart, the call panics.

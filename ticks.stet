@@ -4,6 +4,7 @@ pub module
 
 import ./core/column { Column }
 import ./core/entities { Entities }
+import ./core/ledger { Fingerprint, Ledger, Tag, new_tag }
 import ./core/pages { Pages }
 import ./core/query { Query }
 import ./core/stamps
@@ -29,13 +30,13 @@ pub type Changes = tracker.Changes
 pub type Rescan = tracker.Rescan
 
 // Names a routine that was registered with a world.
-pub type Reader { id: Int }
+pub type Reader { id: Int, tag: Tag }
 
-// The reader has been unregistered.
+// The reader has been unregistered, or is from another world.
 pub data Unregistered {}
 
 Unregistered is Shown {
-  fn text(self) -> Text { "the reader has been unregistered" }
+  fn text(self) -> Text { "the reader isn't registered with this world" }
 }
 
 // A component can't be given to an entity that has been despawned.
@@ -46,7 +47,7 @@ Despawned is Shown {
 }
 
 // Names a table in a condition, whatever its type.
-pub type TableId { column: Size }
+pub type TableId { column: Size, tag: Tag }
 
 // A query is a list of conditions, all of which have to hold. An entity *matches* it if it has the
 // right components, whether or not they have changed.
@@ -60,13 +61,12 @@ pub type Condition =
 // stamped as additions and removals are.
 const alive_column = 0
 
-// Holds the entities, and the stamps of all their tables. Use an entity, a table or a reader only
-// with the world that it came from.
+// Holds the entities, and the stamps of all their tables. It panics if it's given another world's
+// table, or one that was copied apart from it.
 pub type World {
   entities: Entities,
   columns: List<Column>,
-  // For each column, the slots whose entity is gone but whose component is still in the table.
-  orphans: List<List<u32>>,
+  ledgers: List<Ledger>,  // There's one for each column.
   trackers: Map<Reader, Tracker>,
   next_reader_id: Int,
 }
@@ -75,7 +75,7 @@ pub fn World.new() -> World {
   World {
     entities: Entities.new(),
     columns: [Column.new()],
-    orphans: [[]],
+    ledgers: [Ledger.new(Tag(0))],
     trackers: Map(),
     next_reader_id: 0,
   }
@@ -92,7 +92,9 @@ pub fn World.spawn(edit self) -> Entity fails Full {
 pub fn World.despawn(edit self, entity: Entity) -> ignorable Bool {
   if not @entities.despawn(entity) { return false }
   for index, edit column in @columns {
-    if column.remove(entity.slot) and index != alive_column { @orphans[index].push(entity.slot) }
+    if column.remove(entity.slot) and index != alive_column {
+      @ledgers[index].orphans.push(entity.slot)
+    }
   }
 
   for _, edit tracker in @trackers { tracker.note_despawn(entity) }
@@ -103,14 +105,14 @@ pub fn World.is_alive(self, entity: Entity) -> Bool { @entities.is_alive(entity)
 
 // Returns every entity that matches a query, in the order of their slots.
 pub fn World.matching(self, conditions: [Condition]) -> List<Entity> {
-  query_of(conditions).matching(@columns, @entities)
+  @query_of(conditions).matching(@columns, @entities)
 }
 
 // Registers a routine. On its first run, every entity that matches is reported as added.
-pub fn World.register(edit self, conditions: [Condition]) -> Reader {
-  reader = Reader { id: @next_reader_id }
+pub fn World.register(edit self, conditions: [Condition]) -> Reader uses Random {
+  reader = Reader { id: @next_reader_id, tag: new_tag() }
   @next_reader_id += 1
-  @trackers[reader] = Tracker.new(query_of(conditions))
+  @trackers[reader] = Tracker.new(@query_of(conditions))
   reader
 }
 
@@ -133,17 +135,17 @@ pub fn World.request_rescan(edit self, reader: Reader) fails Unregistered {
   tracker.request_rescan()
 }
 
-fn query_of(conditions: [Condition]) -> Query {
+fn World.query_of(self, conditions: [Condition]) -> Query {
   var present = List<Size>(), absent = List<Size>(), watched = List<List<Size>>()
   for condition in conditions {
     match condition {
-      :present(id) => present.push_unique(id.column)
-      :absent(id) => absent.push_unique(id.column)
+      :present(id) => present.push_unique(@column_of(id))
+      :absent(id) => absent.push_unique(@column_of(id))
       :changed(id) => {
-        present.push_unique(id.column)
-        watched.push([id.column])
+        present.push_unique(@column_of(id))
+        watched.push([@column_of(id)])
       }
-      :any_changed(ids) => watched.push(ids.map(id => id.column))
+      :any_changed(ids) => watched.push(ids.map(id => @column_of(id)))
     }
   }
 
@@ -151,20 +153,28 @@ fn query_of(conditions: [Condition]) -> Query {
   Query { present, absent, watched }
 }
 
-fn World.add_column(edit self) -> TableId {
-  @columns.push(Column.new())
-  @orphans.push([])
-  TableId { column: @columns.size - 1 }
+fn World.column_of(self, id: TableId) -> Size {
+  if @ledgers.get(id.column)?.tag != id.tag { panic("the table is from another world") }
+  id.column
 }
 
 // Holds one kind of component. Every call that can change one takes the world, and stamps it.
-pub type Table<T: Owned> { pub readonly id: TableId, components: Pages<T> }
+pub type Table<T: Owned> {
+  pub readonly id: TableId,
+  fingerprint: Fingerprint,
+  components: Pages<T>,
+}
 
-pub fn Table.new(edit world: World) -> Table<T> {
-  Table { id: world.add_column(), components: Pages<T>.new() }
+pub fn Table.new(edit world: World) -> Table<T> uses Random {
+  ledger = Ledger.new(new_tag())
+  id = TableId { column: world.columns.size, tag: ledger.tag }
+  world.columns.push(Column.new())
+  world.ledgers.push(ledger)
+  Table { id, fingerprint: ledger.fingerprint, components: Pages<T>.new() }
 }
 
 pub fn Table.has(self, world: World, entity: Entity) -> Bool {
+  @check_world(world)
   world.is_alive(entity) and world.columns[@id.column].present.has(entity.slot)
 }
 
@@ -180,7 +190,7 @@ pub fn Table.get(self, world: World, entity: Entity) -> read T? {
 //
 // The component isn't returned, since a reader could then run between its stamp and its edit. This
 // call holds the world until `update` is done, so the compiler rules that out.
-pub fn Table.change<T: Owned, E>(
+pub inline fn Table.change<T: Owned, E>(
   edit self,
   edit world: World,
   entity: Entity,
@@ -188,30 +198,48 @@ pub fn Table.change<T: Owned, E>(
 ) -> ignorable Bool fails E {
   if not @has(world, entity) { return false }
   world.columns[@id.column].write(entity.slot)
+  @note_edit(edit world, entity.slot)
   update(edit @stored(entity))
   true
 }
 
 // Gives an entity a component, or replaces the one that it has.
 pub fn Table.set(edit self, edit world: World, entity: Entity, take component: T) fails Despawned {
+  @check_world(world)
   if not world.is_alive(entity) { fail Despawned { entity } }
 
   // This has to come first, since the slot may be an orphan's.
   @drop_despawned(edit world)
   @components.put(entity.slot, component)
   world.columns[@id.column].write(entity.slot)
+  @note_edit(edit world, entity.slot)
 }
 
 // Takes a component away from an entity, and returns it.
 pub fn Table.remove(edit self, edit world: World, entity: Entity) -> T? {
+  @check_world(world)
   if not world.is_alive(entity) or not world.columns[@id.column].remove(entity.slot) { return none }
+  @note_edit(edit world, entity.slot)
   some(@components.remove(entity.slot) else panic(out_of_step))
 }
 
 // Frees the components of despawned entities now. Otherwise the next `set` does. Nothing can read
 // them in the meantime, so this only matters if they hold a lot of memory, or a file.
 pub fn Table.drop_despawned(edit self, edit world: World) {
-  while world.orphans[@id.column].pop() is some(slot) { _ = @components.remove(slot) }
+  @check_world(world)
+  while world.ledgers[@id.column].orphans.pop() is some(slot) {
+    _ = @components.remove(slot)
+    @note_edit(edit world, slot)
+  }
+}
+
+// Every call makes this check before it reads or changes anything.
+fn Table.check_world(self, world: World) {
+  if world.ledgers.get(@id.column)?.fingerprint != @fingerprint { panic(out_of_step) }
+}
+
+fn Table.note_edit(edit self, edit world: World, slot: u32) {
+  @fingerprint = world.ledgers[@id.column].note_edit(slot)
 }
 
 // Returns a component that the world says is there.
@@ -219,4 +247,4 @@ fn Table.stored(self, entity: Entity) -> edit T {
   @components.get(entity.slot) else panic(out_of_step)
 }
 
-const out_of_step = "the table is from another world, or was copied without its world"
+const out_of_step = "the table is from another world, or the two were copied apart"
