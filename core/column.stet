@@ -12,23 +12,67 @@ pub type Column {
 }
 
 pub fn Column.new() -> Column {
+  claim every slot: u32 { not result.has(slot) }
+
   Column { present: SlotSet.new(), writes: Stamps.new(), membership: Stamps.new() }
 }
 
 // Records an addition, or an edit if the slot already has a component.
 pub fn Column.write(edit self, slot: u32) {
+  claim @has(slot) and @follows(old self, written: slot)
+
   @writes.touch(slot)
   if @present.add(slot) { @membership.touch(slot) }
 }
 
 // Records a removal. Returns false, and records nothing, if the slot has no component.
 pub fn Column.remove(edit self, slot: u32) -> Bool {
+  claim result == (old self).has(slot) and not @has(slot)
+  claim @follows(old self, written: if result { some(slot) } else { none })
+
   if not @present.remove(slot) { return false }
   @writes.touch(slot)
   @membership.touch(slot)
   true
 }
 
-pub fn Column.seal_writes(edit self) -> Tick { @writes.seal() }
+pub fn Column.seal_writes(edit self) -> Tick {
+  claim result == @writes.latest and @writes.is_sealed and @only_sealed(old self)
 
-pub fn Column.seal_membership(edit self) -> Tick { @membership.seal() }
+  @writes.seal()
+}
+
+pub fn Column.seal_membership(edit self) -> Tick {
+  claim result == @membership.latest and @membership.is_sealed and @only_sealed(old self)
+
+  @membership.seal()
+}
+
+// The claims above are written in terms of these definitions, which are never compiled.
+
+pub spec fn Column.has(self, slot: u32) -> Bool { @present.contains(slot) }
+
+// This is `before` after a write to just one slot, or to none. Only that slot can have gained or
+// lost its component, and the stamps say exactly what happened.
+pub spec fn Column.follows(self, before: Column, written: u32?) -> Bool {
+  @writes.next_tick() == before.writes.next_tick()
+    and @membership.next_tick() == before.membership.next_tick()
+    and every slot: u32 {
+      is_written = written == slot
+      came_or_went = @has(slot) != before.has(slot)
+      (is_written or not came_or_went)
+        and is_stamped_if(is_written, before.writes, @writes, slot)
+        and is_stamped_if(came_or_went, before.membership, @membership, slot)
+    }
+}
+
+// This is all that a reader's run does to a column.
+pub spec fn Column.only_sealed(self, before: Column) -> Bool {
+  identical(@present, before.present)
+    and @writes.only_sealed(before.writes)
+    and @membership.only_sealed(before.membership)
+}
+
+spec fn is_stamped_if(is_touched: Bool, before: Stamps, after: Stamps, slot: u32) -> Bool {
+  after.last_touch(slot) == if is_touched { before.next_tick() } else { before.last_touch(slot) }
+}

@@ -29,15 +29,28 @@ type Region {
   blocks: [Block; 64] = [Block {}; 64],
 }
 
-pub type Stamps { pub readonly latest: Tick, pub readonly is_sealed: Bool, regions: List<Region> }
+pub type Stamps {
+  pub readonly latest: Tick,
+  pub readonly is_sealed: Bool,
+  regions: List<Region>,
+  // Each slot's last tick in full, so that the proofs in other modules needn't think of the wrap.
+  touches: ProofOnly<SpecMap<u32, Int>>,
+}
   claim every region in @regions { region.is_valid(@latest) }
+  claim every slot: u32 { only_aged(@last_touch(slot), @tick_of(slot), @latest) }
 
-pub fn Stamps.new() -> Stamps { Stamps { latest: 0, is_sealed: true, regions: [] } }
+pub fn Stamps.new() -> Stamps {
+  Stamps { latest: 0, is_sealed: true, regions: [], touches: proof_only(SpecMap<u32, Int>()) }
+}
 
 // Records that a slot was touched after every tick that has been sealed.
 pub fn Stamps.touch(edit self, slot: u32) {
   claim @latest == old @latest + Int(old @is_sealed) and not @is_sealed
   claim @tick_of(slot) == @latest
+  claim every other: u32 {
+    @last_touch(other) == if other == slot { @latest } else { (old self).last_touch(other) }
+  }
+
   claim every other: u32 {
     other == slot or only_aged((old self).tick_of(other), @tick_of(other), @latest)
   }
@@ -55,11 +68,14 @@ pub fn Stamps.touch(edit self, slot: u32) {
   region = Int(slot) / slots_per_region
   if region >= @regions.size { @regions.grow_to(region + 1, Region {}) }
   @regions[region].touch(Int(slot) % slots_per_region, @latest)
+  @touches = proof_only(@touches.with_entry(slot, @latest))
 }
 
 // Ends the current tick and returns it. The next one doesn't start until something is touched, so
 // no time passes while nothing happens.
 pub fn Stamps.seal(edit self) -> Tick {
+  claim result == @latest and @is_sealed and @only_sealed(old self)
+
   @is_sealed = true
   @latest
 }
@@ -83,6 +99,10 @@ pub simd fn Stamps.slots_touched(self, block_index: Size, since: Tick) -> u64 {
   require @remembers(since)
   claim every lane in 0..64 {
     has_bit(result, lane) == (@tick_of(block_index * 64 + lane) > since)
+  }
+
+  claim every slot: u32 {
+    if slot / 64 == block_index { has_bit(result, slot % 64) == (@last_touch(slot) > since) }
   }
 
   region = @regions.get(block_index / blocks_per_region) else return 0
@@ -142,6 +162,24 @@ inline fn Block.touched(self, since: Tick) -> u64 {
 inline fn Block.height(self, lane: Lane64) -> u16 { @stamps[lane] -% u16.wrap(@floor) }
 
 // The claims above are written in terms of these definitions, which are never compiled.
+
+// The tick at which a slot was last touched.
+pub spec fn Stamps.last_touch(self, slot: u32) -> Int { @touches.get(slot) else 0 }
+
+// The tick that a touch would be given now.
+pub spec fn Stamps.next_tick(self) -> Int { @latest + Int(@is_sealed) }
+
+// This is `before`, unless its tick has been sealed since.
+pub spec fn Stamps.only_sealed(self, before: Stamps) -> Bool {
+  @latest == before.latest
+    and @next_tick() >= before.next_tick()
+    and every slot: u32 { @last_touch(slot) == before.last_touch(slot) }
+}
+
+// So skipping a block that's untouched misses no slot.
+pub proof fn touch_shows_in_block(stamps: Stamps, slot: u32) {
+  claim stamps.last_touch(slot) <= stamps.tick_of_block(slot / 64) <= stamps.latest
+}
 
 // The tick that a slot's stamp stands for.
 pub spec fn Stamps.tick_of(self, slot: Int) -> Int {
