@@ -16,15 +16,52 @@ pub data Query {
 // Returns the slots of a block that have all the components that they should, and none that they
 // shouldn't.
 pub fn Query.slots_matching(self, columns: [Column], block: Size) -> u64 {
+  claim every slot: u32 {
+    if slot / 64 == block { has_bit(result, slot % 64) == @matches(columns, slot) }
+  }
+
   var slots = u64.max_value()
-  for column in @present { slots &= columns[column].present.block(block) }
-  for column in @absent { slots &= ~columns[column].present.block(block) }
+  for at, column in @present {
+    invariant every slot: u32 {
+      if slot / 64 == block {
+        has_bit(slots, slot % 64) == has_all(columns, @present[..at], slot)
+      }
+    }
+
+    slots &= columns[column].present.block(block)
+  }
+
+  for at, column in @absent {
+    invariant every slot: u32 {
+      if slot / 64 == block {
+        has_bit(slots, slot % 64)
+          == (has_all(columns, @present, slot) and has_none(columns, @absent[..at], slot))
+      }
+    }
+
+    slots &= ~columns[column].present.block(block)
+  }
+
   slots
 }
 
 pub fn Query.matching(self, columns: [Column], entities: Entities) -> List<Entity> {
+  claim every entity: Entity {
+    result.has(entity) == (entities.is_alive(entity) and @matches(columns, entity.slot))
+  }
+
+  claim is_in_slot_order(result)
+
   var found = List<Entity>()
   for block in 0..entities.slot_count().ceil_div(slots_per_block) {
+    invariant is_in_order_below(found, block * 64)
+    invariant every entity: Entity {
+      found.has(entity)
+        == (entity.slot / 64 < block
+          and entities.is_alive(entity)
+          and @matches(columns, entity.slot))
+    }
+
     collect(edit found, entities, block, @slots_matching(columns, block))
   }
 
@@ -33,11 +70,63 @@ pub fn Query.matching(self, columns: [Column], entities: Entities) -> List<Entit
 
 // Appends the entities that are in these slots of a block.
 pub fn collect(edit found: List<Entity>, entities: Entities, block: Size, slots: u64) {
+  claim every entity: Entity {
+    found.has(entity) == ((old found).has(entity) or is_among(entity, entities, block, slots))
+  }
+
+  claim if is_in_order_below(old found, block * 64) { is_in_order_below(found, block * 64 + 64) }
+
   var left = slots
+  spec var done = 0
   while left != 0 {
+    invariant 0 <= done <= 64
+    invariant every lane in 0..64 {
+      has_bit(left, lane) == (lane >= done and has_bit(slots, lane))
+    }
+
+    invariant every entity: Entity {
+      found.has(entity)
+        == ((old found).has(entity)
+          or (entity.slot % 64 < done and is_among(entity, entities, block, slots)))
+    }
+
+    invariant if is_in_order_below(old found, block * 64) {
+      is_in_order_below(found, block * 64 + done)
+    }
+
     decreases left
 
     found.push(entities.in_slot(u32(block * slots_per_block + masks.first_set_bit(left))))
+    spec done = masks.first_set_bit(left) + 1
     left = masks.clear_first_set_bit(left)
   }
+}
+
+// The claims above are written in terms of these definitions, which are never compiled.
+
+pub spec fn Query.matches(self, columns: [Column], slot: u32) -> Bool {
+  has_all(columns, @present, slot) and has_none(columns, @absent, slot)
+}
+
+spec fn has_all(columns: [Column], picked: [Size], slot: u32) -> Bool {
+  every column in picked { column < columns.size and columns[column].has(slot) }
+}
+
+spec fn has_none(columns: [Column], picked: [Size], slot: u32) -> Bool {
+  every column in picked { not (column < columns.size and columns[column].has(slot)) }
+}
+
+spec fn is_among(entity: Entity, entities: Entities, block: Int, slots: u64) -> Bool {
+  entities.is_alive(entity) and entity.slot / 64 == block and has_bit(slots, entity.slot % 64)
+}
+
+// So no entity is in the list twice.
+pub spec fn is_in_slot_order(list: [Entity]) -> Bool {
+  every j in 0..list.size {
+    every i in 0..j { list[i].slot < list[j].slot }
+  }
+}
+
+pub spec fn is_in_order_below(list: [Entity], limit: Int) -> Bool {
+  is_in_slot_order(list) and every entity in list { entity.slot < limit }
 }
