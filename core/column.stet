@@ -73,6 +73,10 @@ pub spec fn Column.only_sealed(self, before: Column) -> Bool {
     and @membership.only_sealed(before.membership)
 }
 
+pub spec fn only_sealed(before: [Column], after: [Column]) -> Bool {
+  after.size == before.size and every at in 0..after.size { after[at].only_sealed(before[at]) }
+}
+
 spec fn is_stamped_if(is_touched: Bool, before: Stamps, after: Stamps, slot: u32) -> Bool {
   after.last_touch(slot) == if is_touched { before.next_tick() } else { before.last_touch(slot) }
 }

@@ -84,6 +84,10 @@ pub fn Entities.in_slot(self, slot: u32) -> Entity {
   Entity { slot, generation: @generations[slot] }
 }
 
+pub spec fn Entities.is_in_use(self, slot: u32) -> Bool {
+  slot < @generations.size and @generations[slot] % 2 == 0
+}
+
 // Whether an entity's slot has got as far as its generation, as it has for any that was handed out.
 pub spec fn Entities.has_reached(self, entity: Entity) -> Bool {
   entity.slot < @generations.size and entity.generation <= @generations[entity.slot]

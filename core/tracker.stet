@@ -1,11 +1,16 @@
 // All that's kept for one reader: how far it has read, and which entities it was given. A run
 // changes nothing that another reader's report depends on.
+
+part tracker_spec
+
 import masks
-import ./column { Column }
+import ./column { Column, only_sealed }
 import ./entities { Entities, Entity }
-import ./query { Query, collect }
+import ./query { Query, collect, is_in_order_below, is_in_slot_order }
 import ./slot_set { SlotSet }
-import ./stamps { Stamps, Tick, blocks_per_region, slots_per_block, slots_per_region }
+import ./stamps {
+  Stamps, Tick, blocks_per_region, slots_per_block, slots_per_region, touch_shows_in_block,
+}
 
 // What a reader is told at the start of a run.
 pub type Report = changes(Changes) | rescan(Rescan)
@@ -27,11 +32,11 @@ pub data Rescan {
 // The last tick of a column that the reader has seen.
 type Cursor { column: Size, since: Tick = 0 }
 
-type Progress = never_ran | following | rescan_requested
+pub type Progress = never_ran | following | rescan_requested
 
 pub type Tracker {
-  query: Query,
-  progress: Progress,
+  pub readonly query: Query,
+  pub readonly progress: Progress,
   // A cursor in the membership stamps of each column that has to be present or absent.
   membership: List<Cursor>,
   // A cursor in the write stamps of each watched column, grouped as in the query.
@@ -41,6 +46,11 @@ pub type Tracker {
   known: SlotSet,
   despawned: List<Entity>,
 }
+  claim @membership.map(cursor => cursor.column) == @query.present + @query.absent
+  claim @watched.size == @query.watched.size
+  claim every at, group in @watched {
+    at < @query.watched.size and group.map(cursor => cursor.column) == @query.watched[at]
+  }
 
 pub fn Tracker.new(take query: Query) -> Tracker {
   Tracker {
@@ -60,6 +70,15 @@ pub fn Tracker.note_despawn(edit self, entity: Entity) {
 pub fn Tracker.request_rescan(edit self) { @progress = :rescan_requested }
 
 pub fn Tracker.read(edit self, edit columns: [Column], entities: Entities) -> Report {
+  proved require @is_valid(columns, entities)
+  claim (old self).is_due(result, old columns, entities)
+  claim @is_valid(columns, entities) and @is_up_to_date(columns) and @progress is :following
+  claim every entity: Entity {
+    @was_given(entities, entity) == @wants(columns, entities, entity)
+  }
+
+  claim @query == old @query and only_sealed(old columns, columns)
+
   report: Report = match @progress {
     :never_ran => :changes(Changes { added: @rescan(columns, entities).matching })
     :following if not @has_overslept(columns) => :changes(@follow(columns, entities))
@@ -71,6 +90,9 @@ pub fn Tracker.read(edit self, edit columns: [Column], entities: Entities) -> Re
 }
 
 fn Tracker.has_overslept(self, columns: [Column]) -> Bool {
+  proved require @has_cursors_in(columns)
+  claim result == @is_too_old(columns)
+
   @membership.any(cursor => not columns[cursor.column].membership.remembers(cursor.since))
     or @watched.any(group => {
       group.any(cursor => not columns[cursor.column].writes.remembers(cursor.since))
@@ -78,23 +100,70 @@ fn Tracker.has_overslept(self, columns: [Column]) -> Bool {
 }
 
 fn Tracker.catch_up(edit self, edit columns: [Column]) {
+  claim @is_up_to_date(columns) and only_sealed(old columns, columns)
+  claim identical(self, Tracker {
+    ..old self,
+    progress: :following,
+    membership: @membership,
+    watched: @watched,
+  })
+
   @progress = :following
-  for edit cursor in @membership { cursor.since = columns[cursor.column].seal_membership() }
-  for edit group in @watched {
-    for edit cursor in group { cursor.since = columns[cursor.column].seal_writes() }
+  for at, edit cursor in @membership {
+    invariant only_sealed(old columns, columns)
+    invariant every earlier in @membership[..at] { earlier.is_at_end_of_membership(columns) }
+
+    cursor.since = columns[cursor.column].seal_membership()
+  }
+
+  for at, edit group in @watched {
+    invariant only_sealed(old columns, columns)
+    invariant every cursor in @membership { cursor.is_at_end_of_membership(columns) }
+    invariant every earlier in @watched[..at] {
+      every cursor in earlier { cursor.is_at_end_of_writes(columns) }
+    }
+
+    for done, edit cursor in group {
+      invariant only_sealed(old columns, columns)
+      invariant every other in @membership { other.is_at_end_of_membership(columns) }
+      invariant every earlier in @watched[..at] {
+        every other in earlier { other.is_at_end_of_writes(columns) }
+      }
+
+      invariant every earlier in group[..done] { earlier.is_at_end_of_writes(columns) }
+
+      cursor.since = columns[cursor.column].seal_writes()
+    }
   }
 }
 
 // Works out the changes from the stamps, and looks only inside the blocks that were touched.
 fn Tracker.follow(edit self, columns: [Column], entities: Entities) -> Changes {
+  proved require @is_valid(columns, entities) and @progress is :following
+  proved require not @is_too_old(columns)
+  claim every entity: Entity { (old self).is_right_about(result, entity, columns, entities) }
+  claim is_in_slot_order(result.added) and is_in_slot_order(result.changed)
+  claim @only_learned(old self) and @despawned.is_empty()
+  claim every slot: u32 { @known.contains(slot) == @query.matches(columns, slot) }
+
+  spec start = self
   var changes = Changes { removed: replace(edit @despawned, []) }
   for region in 0..entities.slot_count().ceil_div(slots_per_region) {
+    invariant @has_followed(start, changes, columns, entities, region * 64)
+
     var blocks = @blocks_to_visit(columns, region)
+    spec to_visit = blocks
+    spec var done = 0
     while blocks != 0 {
+      invariant 0 <= done <= 64
+      invariant every k in 0..64 { has_bit(blocks, k) == (k >= done and has_bit(to_visit, k)) }
+      invariant @has_followed(start, changes, columns, entities, region * 64 + done)
       decreases blocks
 
       block = region * blocks_per_region + masks.first_set_bit(blocks)
+      prove @has_followed(start, changes, columns, entities, block)
       @follow_block(columns, entities, block, edit changes)
+      spec done = masks.first_set_bit(blocks) + 1
       blocks = masks.clear_first_set_bit(blocks)
     }
   }
@@ -103,6 +172,14 @@ fn Tracker.follow(edit self, columns: [Column], entities: Entities) -> Changes {
 }
 
 fn Tracker.blocks_to_visit(self, columns: [Column], region: Size) -> u64 {
+  proved require @has_cursors_in(columns)
+  claim every slot: u32 {
+    if slot / 4096 == region
+        and (@came_or_went_at(columns, slot) or @is_written_at(columns, slot)) {
+      has_bit(result, slot / 64 % 64)
+    }
+  }
+
   @came_or_went(columns, (stamps, since) => stamps.blocks_touched(region, since))
     | @written(columns, (stamps, since) => stamps.blocks_touched(region, since))
 }
@@ -114,12 +191,53 @@ fn Tracker.follow_block(
   block: Size,
   edit changes: Changes,
 ) {
+  proved require @has_cursors_in(columns)
+  proved require not @is_too_old(columns)
+  claim @only_learned(old self) and @despawned == old @despawned
+  claim every slot: u32 {
+    @known.contains(slot)
+      == if slot / 64 == block {
+        @query.matches(columns, slot)
+      } else {
+        (old @known).contains(slot)
+      }
+  }
+
+  claim every entity: Entity {
+    is_here = entity.slot / 64 == block and entities.is_alive(entity)
+    came_or_went = (old self).came_or_went_at(columns, entity.slot)
+    matches = @query.matches(columns, entity.slot)
+    changes.removed.has(entity)
+        == ((old changes).removed.has(entity)
+          or (is_here and (old @known).contains(entity.slot) and came_or_went))
+      and changes.added.has(entity)
+        == ((old changes).added.has(entity) or (is_here and matches and came_or_went))
+      and changes.changed.has(entity)
+        == ((old changes).changed.has(entity)
+          or (is_here
+            and matches
+            and not came_or_went
+            and (old self).is_written_at(columns, entity.slot)))
+  }
+
+  claim if is_ordered_below(old changes, block * 64) { is_ordered_below(changes, block * 64 + 64) }
+
   before = @known.block(block)
   now = @query.slots_matching(columns, block)
   if before | now == 0 { return }
 
   came_or_went = @came_or_went(columns, (stamps, since) => stamps.slots_touched(block, since))
   written = @written(columns, (stamps, since) => stamps.slots_touched(block, since))
+  prove every slot: u32 {
+    if slot / 64 == block {
+      has_bit(came_or_went, slot % 64) == @came_or_went_at(columns, slot)
+    }
+  }
+
+  prove every slot: u32 {
+    if slot / 64 == block { has_bit(written, slot % 64) == @is_written_at(columns, slot) }
+  }
+
   collect(edit changes.removed, entities, block, before & came_or_went)
   collect(edit changes.added, entities, block, now & came_or_went)
   collect(edit changes.changed, entities, block, now & ~came_or_went & written)
@@ -129,6 +247,13 @@ fn Tracker.follow_block(
 // This and `written` combine masks of either blocks or slots, whichever `touched` returns.
 // Here a bit is set where a component that has to be present or absent was added or removed.
 fn Tracker.came_or_went(self, columns: [Column], touched: fn(Stamps, Tick) -> u64) -> u64 {
+  proved require @has_cursors_in(columns)
+  claim every k in 0..64 {
+    has_bit(result, k) == any cursor in @membership {
+      has_bit(touched(columns[cursor.column].membership, cursor.since), k)
+    }
+  }
+
   var mask: u64 = 0
   for cursor in @membership {
     mask |= touched(columns[cursor.column].membership, cursor.since)
@@ -139,12 +264,36 @@ fn Tracker.came_or_went(self, columns: [Column], touched: fn(Stamps, Tick) -> u6
 
 // A bit is set where every watched group had a write. A query that watches nothing sees no writes.
 fn Tracker.written(self, columns: [Column], touched: fn(Stamps, Tick) -> u64) -> u64 {
+  proved require @has_cursors_in(columns)
+  claim every k in 0..64 {
+    has_bit(result, k)
+      == (not @watched.is_empty() and every group in @watched {
+        any cursor in group {
+          has_bit(touched(columns[cursor.column].writes, cursor.since), k)
+        }
+      })
+  }
+
   if @watched.is_empty() { return 0 }
 
   var in_all = u64.max_value()
-  for group in @watched {
+  for at, group in @watched {
+    invariant every k in 0..64 {
+      has_bit(in_all, k) == every earlier in @watched[..at] {
+        any cursor in earlier {
+          has_bit(touched(columns[cursor.column].writes, cursor.since), k)
+        }
+      }
+    }
+
     var in_any: u64 = 0
-    for cursor in group {
+    for done, cursor in group {
+      invariant every k in 0..64 {
+        has_bit(in_any, k) == any earlier in group[..done] {
+          has_bit(touched(columns[earlier.column].writes, earlier.since), k)
+        }
+      }
+
       in_any |= touched(columns[cursor.column].writes, cursor.since)
     }
 
@@ -156,8 +305,37 @@ fn Tracker.written(self, columns: [Column], touched: fn(Stamps, Tick) -> u64) ->
 
 // Looks at every block, and at no stamps.
 fn Tracker.rescan(edit self, columns: [Column], entities: Entities) -> Rescan {
+  proved require @is_valid(columns, entities)
+  claim every entity: Entity {
+    (old self).is_right_to_rescan(result, entity, columns, entities)
+  }
+
+  claim is_in_slot_order(result.matching)
+  claim @only_learned(old self) and @despawned.is_empty()
+  claim every slot: u32 { @known.contains(slot) == @query.matches(columns, slot) }
+
   var rescan = Rescan { removed: replace(edit @despawned, []), matching: [] }
   for block in 0..entities.slot_count().ceil_div(slots_per_block) {
+    invariant @only_learned(old self) and @despawned.is_empty()
+    invariant is_in_order_below(rescan.matching, block * 64)
+    invariant every slot: u32 {
+      @known.contains(slot)
+        == if slot / 64 < block {
+          @query.matches(columns, slot)
+        } else {
+          (old @known).contains(slot)
+        }
+    }
+
+    invariant every entity: Entity {
+      if entity.slot / 64 < block {
+        (old self).is_right_to_rescan(rescan, entity, columns, entities)
+      } else {
+        rescan.removed.has(entity) == (old @despawned).has(entity)
+          and not rescan.matching.has(entity)
+      }
+    }
+
     now = @query.slots_matching(columns, block)
     collect(edit rescan.removed, entities, block, @known.block(block) & ~now)
     collect(edit rescan.matching, entities, block, now)

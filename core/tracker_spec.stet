@@ -1,0 +1,189 @@
+// The words that a tracker's claims are written in. None of this is compiled.
+part of tracker
+
+// What a tracker knows
+
+// Whether an entity has the right components now.
+pub spec fn Tracker.wants(self, columns: [Column], entities: Entities, entity: Entity) -> Bool {
+  entities.is_alive(entity) and @query.matches(columns, entity.slot)
+}
+
+// Whether it had them at the last run.
+pub spec fn Tracker.was_given(self, entities: Entities, entity: Entity) -> Bool {
+  @despawned.has(entity) or (entities.is_alive(entity) and @known.contains(entity.slot))
+}
+
+// Whether it has had them ever since.
+pub spec fn Tracker.has_kept(self, columns: [Column], entities: Entities, entity: Entity) -> Bool {
+  entities.is_alive(entity)
+    and @known.contains(entity.slot)
+    and not @came_or_went_at(columns, entity.slot)
+}
+
+spec fn Tracker.came_or_went_at(self, columns: [Column], slot: u32) -> Bool {
+  any cursor in @membership {
+    cursor.column < columns.size
+      and columns[cursor.column].membership.last_touch(slot) > cursor.since
+  }
+}
+
+spec fn Tracker.is_written_at(self, columns: [Column], slot: u32) -> Bool {
+  not @watched.is_empty() and every group in @watched {
+    any cursor in group { cursor.has_missed_write(columns, slot) }
+  }
+}
+
+spec fn Cursor.has_missed_write(self, columns: [Column], slot: u32) -> Bool {
+  @column < columns.size and columns[@column].writes.last_touch(slot) > @since
+}
+
+// Whether stamps that it follows have ticked more than 60,000 times since the last run.
+pub spec fn Tracker.is_too_old(self, columns: [Column]) -> Bool {
+  (any cursor in @membership {
+    cursor.column < columns.size
+      and columns[cursor.column].membership.latest - cursor.since > 60_000
+  })
+    or any group in @watched {
+      any cursor in group {
+        cursor.column < columns.size
+          and columns[cursor.column].writes.latest - cursor.since > 60_000
+      }
+    }
+}
+
+// Each cursor is at its stamps' latest tick, and that's over.
+pub spec fn Tracker.is_up_to_date(self, columns: [Column]) -> Bool {
+  (every cursor in @membership { cursor.is_at_end_of_membership(columns) })
+    and every group in @watched {
+      every cursor in group { cursor.is_at_end_of_writes(columns) }
+    }
+}
+
+spec fn Cursor.is_at_end_of_membership(self, columns: [Column]) -> Bool {
+  @column < columns.size
+    and columns[@column].membership.is_sealed
+    and @since == columns[@column].membership.latest
+}
+
+spec fn Cursor.is_at_end_of_writes(self, columns: [Column]) -> Bool {
+  @column < columns.size
+    and columns[@column].writes.is_sealed
+    and @since == columns[@column].writes.latest
+}
+
+// The report that a reader is due
+
+pub spec fn Tracker.is_due(self, report: Report, columns: [Column], entities: Entities) -> Bool {
+  needs_rescan =
+    @progress is :rescan_requested or (@progress is :following and @is_too_old(columns))
+  match report {
+    :changes(changes) => not needs_rescan
+      and is_in_slot_order(changes.added)
+      and is_in_slot_order(changes.changed)
+      and every entity: Entity { @is_right_about(changes, entity, columns, entities) }
+    :rescan(rescan) => needs_rescan
+      and is_in_slot_order(rescan.matching)
+      and every entity: Entity { @is_right_to_rescan(rescan, entity, columns, entities) }
+  }
+}
+
+spec fn Tracker.is_right_about(
+  self,
+  changes: Changes,
+  entity: Entity,
+  columns: [Column],
+  entities: Entities,
+) -> Bool {
+  has_kept = @has_kept(columns, entities, entity)
+  changes.removed.has(entity) == (@was_given(entities, entity) and not has_kept)
+    and changes.added.has(entity) == (@wants(columns, entities, entity) and not has_kept)
+    and changes.changed.has(entity) == (has_kept and @is_written_at(columns, entity.slot))
+}
+
+spec fn Tracker.is_right_to_rescan(
+  self,
+  rescan: Rescan,
+  entity: Entity,
+  columns: [Column],
+  entities: Entities,
+) -> Bool {
+  wants = @wants(columns, entities, entity)
+  rescan.removed.has(entity) == (@was_given(entities, entity) and not wants)
+    and rescan.matching.has(entity) == wants
+}
+
+// What holds between any two calls on a world
+
+pub spec fn Tracker.is_valid(self, columns: [Column], entities: Entities) -> Bool {
+  @has_cursors_in(columns)
+    and (every entity in @despawned {
+      entities.has_reached(entity) and not entities.is_alive(entity)
+    })
+    and (@progress is not :never_ran or @despawned.is_empty())
+    and every slot: u32 { @is_valid_at(columns, entities, slot) }
+}
+
+// Wherever the stamps show no coming or going, what matched at the last run still does.
+spec fn Tracker.is_valid_at(self, columns: [Column], entities: Entities, slot: u32) -> Bool {
+  is_known = @known.contains(slot)
+  matches = @query.matches(columns, slot)
+  (entities.is_in_use(slot) or not (is_known or matches)) and match @progress {
+    :never_ran => not is_known
+    :following => @came_or_went_at(columns, slot) or is_known == matches
+    :rescan_requested => true
+  }
+}
+
+// Each cursor is at a tick that's over, so any later touch shows.
+spec fn Tracker.has_cursors_in(self, columns: [Column]) -> Bool {
+  (every cursor in @membership {
+    cursor.column < columns.size and cursor.since < columns[cursor.column].membership.next_tick()
+  })
+    and every group in @watched {
+      every cursor in group {
+        cursor.column < columns.size and cursor.since < columns[cursor.column].writes.next_tick()
+      }
+    }
+}
+
+// Partway through a run
+
+// Only what it knows of the entities has changed, and not its query or its cursors.
+spec fn Tracker.only_learned(self, before: Tracker) -> Bool {
+  identical(self, Tracker { ..before, known: @known, despawned: @despawned })
+}
+
+// A run has dealt with the blocks before this one, and with no others.
+spec fn Tracker.has_followed(
+  self,
+  start: Tracker,
+  changes: Changes,
+  columns: [Column],
+  entities: Entities,
+  block: Int,
+) -> Bool {
+  @only_learned(start)
+    and @despawned.is_empty()
+    and is_ordered_below(changes, block * 64)
+    and (every slot: u32 {
+      @known.contains(slot)
+        == if slot / 64 < block {
+          start.query.matches(columns, slot)
+        } else {
+          start.known.contains(slot)
+        }
+    })
+    and every entity: Entity {
+      if entity.slot / 64 < block {
+        start.is_right_about(changes, entity, columns, entities)
+      } else {
+        changes.removed.has(entity) == start.despawned.has(entity)
+          and not changes.added.has(entity)
+          and not changes.changed.has(entity)
+      }
+    }
+}
+
+spec fn is_ordered_below(changes: Changes, limit: Int) -> Bool {
+  is_in_order_below(changes.added, limit) and is_in_order_below(changes.changed, limit)
+}
