@@ -2,13 +2,15 @@
 
 pub module
 
-import ./core/column { Column }
+part ticks_spec
+
+import ./core/column { Column, are_empty_where_vacant, stamped_membership }
 import ./core/entities { Entities }
 import ./core/ledger { Fingerprint, Ledger, Tag, new_tag }
 import ./core/pages { Pages }
 import ./core/query { Query }
 import ./core/stamps
-import ./core/tracker { Tracker }
+import ./core/tracker { Tracker, starts_valid, stays_valid, survives_despawn }
 
 // A reader is told to rescan once a table that it follows has ticked more often than this since its
 // last run. A table ticks when it's written to for the first time since a reader of it ran.
@@ -48,6 +50,7 @@ Despawned is Shown {
 
 // Names a table in a condition, whatever its type.
 pub type TableId { column: Size, tag: Tag }
+  claim @column != alive_column
 
 // A query is a list of conditions, all of which have to hold. An entity *matches* it if it has the
 // right components, whether or not they have changed.
@@ -70,6 +73,15 @@ pub type World {
   trackers: Map<Reader, Tracker>,
   next_reader_id: Int,
 }
+  claim @columns.size > alive_column and @ledgers.size == @columns.size
+  claim are_empty_where_vacant(@columns, @entities)
+  claim every slot: u32 {
+    if @entities.is_in_use(slot) {
+      @columns.size > alive_column and @columns[alive_column].has(slot)
+    }
+  }
+  claim every reader, _ in @trackers { reader.id < @next_reader_id }
+  claim every _, tracker in @trackers { tracker.is_valid(@columns, @entities) }
 
 pub fn World.new() -> World {
   World {
@@ -85,6 +97,7 @@ pub fn World.new() -> World {
 pub fn World.spawn(edit self) -> Entity fails Full {
   entity = @entities.spawn()
   @columns[alive_column].write(entity.slot)
+  proof all_stay_valid(old self, @columns, @entities)
   entity
 }
 
@@ -92,12 +105,22 @@ pub fn World.spawn(edit self) -> Entity fails Full {
 pub fn World.despawn(edit self, entity: Entity) -> ignorable Bool {
   if not @entities.despawn(entity) { return false }
   for index, edit column in @columns {
+    invariant @columns.size == old @columns.size and @ledgers.size == @columns.size
+    invariant every at in 0..@columns.size {
+      if at < index {
+        @columns[at].lost((old @columns)[at], entity.slot)
+      } else {
+        identical(@columns[at], (old @columns)[at])
+      }
+    }
+
     if column.remove(entity.slot) and index != alive_column {
       @ledgers[index].orphans.push(entity.slot)
     }
   }
 
   for _, edit tracker in @trackers { tracker.note_despawn(entity) }
+  proof all_survive_despawn(old self, @trackers, @columns, @entities, entity)
   true
 }
 
@@ -110,9 +133,11 @@ pub fn World.matching(self, conditions: [Condition]) -> List<Entity> {
 
 // Registers a routine. On its first run, every entity that matches is reported as added.
 pub fn World.register(edit self, conditions: [Condition]) -> Reader uses Random {
+  tracker = Tracker.new(@query_of(conditions))
+  proof starts_valid(tracker, @columns, @entities)
   reader = Reader { id: @next_reader_id, tag: new_tag() }
   @next_reader_id += 1
-  @trackers[reader] = Tracker.new(@query_of(conditions))
+  @trackers[reader] = tracker
   reader
 }
 
@@ -125,7 +150,9 @@ pub fn World.unregister(edit self, reader: Reader) -> ignorable Bool {
 // change the world as it goes through the report, and hears of those changes on its next run.
 pub fn World.read(edit self, reader: Reader) -> Report fails Unregistered {
   edit tracker = @trackers.get(reader) else fail Unregistered {}
-  tracker.read(edit @columns, @entities)
+  report = tracker.read(edit @columns, @entities)
+  proof all_stay_valid(old self, @columns, @entities)
+  report
 }
 
 // Makes a reader's next report a rescan, for a routine that has lost what it knew, or to test how a
@@ -136,6 +163,8 @@ pub fn World.request_rescan(edit self, reader: Reader) fails Unregistered {
 }
 
 fn World.query_of(self, conditions: [Condition]) -> Query {
+  claim result.fits(@columns)
+
   var present = List<Size>(), absent = List<Size>(), watched = List<List<Size>>()
   for condition in conditions {
     match condition {
@@ -154,8 +183,24 @@ fn World.query_of(self, conditions: [Condition]) -> Query {
 }
 
 fn World.column_of(self, id: TableId) -> Size {
+  claim result == id.column and result < @columns.size
+
   if @ledgers.get(id.column)?.tag != id.tag { panic("the table is from another world") }
   id.column
+}
+
+fn World.write(edit self, id: TableId, entity: Entity) {
+  proved require @is_alive(entity)
+
+  @columns[id.column].write(entity.slot)
+  proof all_stay_valid(old self, @columns, @entities)
+}
+
+// Returns false if the entity has no such component.
+fn World.remove(edit self, id: TableId, entity: Entity) -> Bool {
+  was_there = @columns[id.column].remove(entity.slot)
+  proof all_stay_valid(old self, @columns, @entities)
+  was_there
 }
 
 // Holds one kind of component. Every call that can change one takes the world, and stamps it.
@@ -170,6 +215,7 @@ pub fn Table.new(edit world: World) -> Table<T> uses Random {
   id = TableId { column: world.columns.size, tag: ledger.tag }
   world.columns.push(Column.new())
   world.ledgers.push(ledger)
+  proof all_stay_valid(old world, world.columns, world.entities)
   Table { id, fingerprint: ledger.fingerprint, components: Pages<T>.new() }
 }
 
@@ -197,7 +243,7 @@ pub inline fn Table.change<T: Owned, E>(
   update: fn(edit T) fails E,
 ) -> ignorable Bool fails E {
   if not @has(world, entity) { return false }
-  world.columns[@id.column].write(entity.slot)
+  world.write(@id, entity)
   @note_edit(edit world, entity.slot)
   update(edit @stored(entity))
   true
@@ -211,14 +257,14 @@ pub fn Table.set(edit self, edit world: World, entity: Entity, take component: T
   // This has to come first, since the slot may be an orphan's.
   @drop_despawned(edit world)
   @components.put(entity.slot, component)
-  world.columns[@id.column].write(entity.slot)
+  world.write(@id, entity)
   @note_edit(edit world, entity.slot)
 }
 
 // Takes a component away from an entity, and returns it.
 pub fn Table.remove(edit self, edit world: World, entity: Entity) -> T? {
   @check_world(world)
-  if not world.is_alive(entity) or not world.columns[@id.column].remove(entity.slot) { return none }
+  if not world.is_alive(entity) or not world.remove(@id, entity) { return none }
   @note_edit(edit world, entity.slot)
   some(@components.remove(entity.slot) else panic(out_of_step))
 }

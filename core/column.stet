@@ -1,5 +1,6 @@
 // All that a world knows about a table: which slots have a component, and when that last changed.
 // The components themselves are elsewhere, so a world can keep its columns in one list.
+import ./entities { Entities }
 import ./slot_set { SlotSet }
 import ./stamps { Stamps, Tick }
 
@@ -27,8 +28,7 @@ pub fn Column.write(edit self, slot: u32) {
 
 // Records a removal. Returns false, and records nothing, if the slot has no component.
 pub fn Column.remove(edit self, slot: u32) -> Bool {
-  claim result == (old self).has(slot) and not @has(slot)
-  claim @follows(old self, written: if result { some(slot) } else { none })
+  claim result == (old self).has(slot) and @lost(old self, slot)
 
   if not @present.remove(slot) { return false }
   @writes.touch(slot)
@@ -66,11 +66,40 @@ pub spec fn Column.follows(self, before: Column, written: u32?) -> Bool {
     }
 }
 
+// This is `before` without a slot's component, if it had one.
+pub spec fn Column.lost(self, before: Column, slot: u32) -> Bool {
+  not @has(slot) and @follows(before, written: if before.has(slot) { some(slot) } else { none })
+}
+
 // This is all that a reader's run does to a column.
 pub spec fn Column.only_sealed(self, before: Column) -> Bool {
   identical(@present, before.present)
     and @writes.only_sealed(before.writes)
     and @membership.only_sealed(before.membership)
+}
+
+// Whatever else happened between these two, each addition or removal was stamped.
+pub spec fn stamped_membership(before: [Column], after: [Column]) -> Bool {
+  after.size >= before.size and every at in 0..before.size {
+    after[at].writes.next_tick() >= before[at].writes.next_tick()
+      and after[at].membership.next_tick() >= before[at].membership.next_tick()
+      and every slot: u32 {
+        is_stamped_if(
+          after[at].has(slot) != before[at].has(slot),
+          before[at].membership,
+          after[at].membership,
+          slot,
+        )
+      }
+  }
+}
+
+pub spec fn are_empty_where_vacant(columns: [Column], entities: Entities) -> Bool {
+  every column in columns {
+    every slot: u32 {
+      if column.has(slot) { entities.is_in_use(slot) }
+    }
+  }
 }
 
 pub spec fn only_sealed(before: [Column], after: [Column]) -> Bool {

@@ -46,6 +46,14 @@ pub fn Entities.spawn(edit self) -> Entity fails Full {
     if (old self).has_reached(other) { @has_reached(other) }
   }
 
+  claim if succeeds {
+    every slot: u32 {
+      @is_in_use(slot) == (slot == result.slot or (old self).is_in_use(slot))
+    }
+  }
+
+  claim if succeeds { not (old self).is_in_use(result.slot) } else { identical(self, old self) }
+
   if @vacant.pop() is some(slot) {
     @generations[slot] += 1
     return @in_slot(slot)
@@ -66,6 +74,12 @@ pub fn Entities.despawn(edit self, entity: Entity) -> Bool {
   claim every other: Entity {
     if (old self).has_reached(other) { @has_reached(other) }
   }
+
+  claim every slot: u32 {
+    @is_in_use(slot) == ((old self).is_in_use(slot) and not (result and slot == entity.slot))
+  }
+
+  claim result or identical(self, old self)
 
   if not @is_alive(entity) { return false }
   @generations[entity.slot] += 1
@@ -91,4 +105,27 @@ pub spec fn Entities.is_in_use(self, slot: u32) -> Bool {
 // Whether an entity's slot has got as far as its generation, as it has for any that was handed out.
 pub spec fn Entities.has_reached(self, entity: Entity) -> Bool {
   entity.slot < @generations.size and entity.generation <= @generations[entity.slot]
+}
+
+// Any entity that's alive now either was before, or is a new one.
+pub spec fn Entities.only_spawned(self, before: Entities) -> Bool {
+  (every slot: u32 {
+    if before.is_in_use(slot) { @is_in_use(slot) }
+  })
+    and every entity: Entity {
+      if before.has_reached(entity) {
+        @has_reached(entity) and @is_alive(entity) == before.is_alive(entity)
+      }
+    }
+}
+
+pub spec fn Entities.only_despawned(self, before: Entities, gone: Entity) -> Bool {
+  before.is_alive(gone)
+    and (every slot: u32 {
+      @is_in_use(slot) == (slot != gone.slot and before.is_in_use(slot))
+    })
+    and every entity: Entity {
+      @is_alive(entity) == (entity != gone and before.is_alive(entity))
+        and (@has_reached(entity) or not before.has_reached(entity))
+    }
 }

@@ -108,6 +108,13 @@ pub spec fn Query.matches(self, columns: [Column], slot: u32) -> Bool {
   has_all(columns, @present, slot) and has_none(columns, @absent, slot)
 }
 
+// Whether all the columns that it names are there.
+pub spec fn Query.fits(self, columns: [Column]) -> Bool {
+  (every column in @present + @absent { column < columns.size }) and every group in @watched {
+    every column in group { column < columns.size }
+  }
+}
+
 spec fn has_all(columns: [Column], picked: [Size], slot: u32) -> Bool {
   every column in picked { column < columns.size and columns[column].has(slot) }
 }

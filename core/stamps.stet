@@ -36,6 +36,7 @@ pub type Stamps {
   // Each slot's last tick in full, so that the proofs in other modules needn't think of the wrap.
   touches: ProofOnly<SpecMap<u32, Int>>,
 }
+  claim @latest > 0 or @is_sealed
   claim every region in @regions { region.is_valid(@latest) }
   claim every slot: u32 { only_aged(@last_touch(slot), @tick_of(slot), @latest) }
 

@@ -4,7 +4,7 @@
 part tracker_spec
 
 import masks
-import ./column { Column, only_sealed }
+import ./column { Column, are_empty_where_vacant, only_sealed, stamped_membership }
 import ./entities { Entities, Entity }
 import ./query { Query, collect, is_in_order_below, is_in_slot_order }
 import ./slot_set { SlotSet }
@@ -53,6 +53,8 @@ pub type Tracker {
   }
 
 pub fn Tracker.new(take query: Query) -> Tracker {
+  claim result.query == query and result.is_new()
+
   Tracker {
     progress: :never_ran,
     membership: (query.present + query.absent).map(column => Cursor { column }),
@@ -64,10 +66,16 @@ pub fn Tracker.new(take query: Query) -> Tracker {
 }
 
 pub fn Tracker.note_despawn(edit self, entity: Entity) {
+  claim @noted_despawn(old self, entity)
+
   if @known.remove(entity.slot) { @despawned.push(entity) }
 }
 
-pub fn Tracker.request_rescan(edit self) { @progress = :rescan_requested }
+pub fn Tracker.request_rescan(edit self) {
+  claim @noted_request(old self)
+
+  @progress = :rescan_requested
+}
 
 pub fn Tracker.read(edit self, edit columns: [Column], entities: Entities) -> Report {
   proved require @is_valid(columns, entities)

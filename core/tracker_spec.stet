@@ -146,6 +146,89 @@ spec fn Tracker.has_cursors_in(self, columns: [Column]) -> Bool {
     }
 }
 
+pub spec fn Tracker.is_new(self) -> Bool {
+  @progress is :never_ran
+    and @despawned.is_empty()
+    and (every slot: u32 { not @known.contains(slot) })
+    and (every cursor in @membership { cursor.since == 0 })
+    and every group in @watched {
+      every cursor in group { cursor.since == 0 }
+    }
+}
+
+pub spec fn Tracker.noted_despawn(self, before: Tracker, entity: Entity) -> Bool {
+  @only_learned(before)
+    and @despawned
+      == (if before.known.contains(entity.slot) {
+        before.despawned + [entity]
+      } else {
+        before.despawned
+      })
+    and every slot: u32 {
+      @known.contains(slot) == (slot != entity.slot and before.known.contains(slot))
+    }
+}
+
+pub spec fn Tracker.noted_request(self, before: Tracker) -> Bool {
+  identical(self, Tracker { ..before, progress: :rescan_requested })
+}
+
+pub proof fn starts_valid(tracker: Tracker, columns: [Column], entities: Entities) {
+  require tracker.is_new()
+    and tracker.query.fits(columns)
+    and are_empty_where_vacant(columns, entities)
+  claim tracker.is_valid(columns, entities)
+}
+
+// A slot's match can only change if a component comes or goes, and a tracker is shown that.
+proof fn sees_membership(tracker: Tracker, before: [Column], after: [Column], slot: u32) {
+  require tracker.has_cursors_in(before) and stamped_membership(before, after)
+  claim tracker.came_or_went_at(after, slot)
+    == (tracker.came_or_went_at(before, slot) or any cursor in tracker.membership {
+      after[cursor.column].has(slot) != before[cursor.column].has(slot)
+    })
+
+  claim tracker.came_or_went_at(after, slot)
+    or tracker.query.matches(after, slot) == tracker.query.matches(before, slot)
+}
+
+pub proof fn stays_valid(
+  tracker: Tracker,
+  columns: [Column],
+  entities: Entities,
+  later_columns: [Column],
+  later_entities: Entities,
+) {
+  require tracker.is_valid(columns, entities) and stamped_membership(columns, later_columns)
+  require are_empty_where_vacant(later_columns, later_entities)
+    and later_entities.only_spawned(entities)
+  claim tracker.is_valid(later_columns, later_entities)
+
+  prove every slot: u32 { tracker.is_valid_at(later_columns, later_entities, slot) } by {
+    sees_membership(tracker, columns, later_columns, slot)
+  }
+}
+
+pub proof fn survives_despawn(
+  tracker: Tracker,
+  columns: [Column],
+  entities: Entities,
+  later: Tracker,
+  later_columns: [Column],
+  later_entities: Entities,
+  gone: Entity,
+) {
+  require tracker.is_valid(columns, entities) and stamped_membership(columns, later_columns)
+  require are_empty_where_vacant(later_columns, later_entities)
+    and later_entities.only_despawned(entities, gone)
+  require later.noted_despawn(tracker, gone)
+  claim later.is_valid(later_columns, later_entities)
+
+  prove every slot: u32 { later.is_valid_at(later_columns, later_entities, slot) } by {
+    sees_membership(tracker, columns, later_columns, slot)
+  }
+}
+
 // Partway through a run
 
 // Only what it knows of the entities has changed, and not its query or its cursors.
