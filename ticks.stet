@@ -8,7 +8,7 @@ import ./core/column { Column, are_empty_where_vacant, stamped_membership }
 import ./core/entities { Entities }
 import ./core/ledger { Fingerprint, Ledger, Tag, new_tag }
 import ./core/pages { Pages }
-import ./core/query { Query }
+import ./core/query { Query, is_in_slot_order }
 import ./core/stamps
 import ./core/tracker { Tracker, starts_valid, stays_valid, survives_despawn }
 
@@ -128,7 +128,12 @@ pub fn World.is_alive(self, entity: Entity) -> Bool { @entities.is_alive(entity)
 
 // Returns every entity that matches a query, in the order of their slots.
 pub fn World.matching(self, conditions: [Condition]) -> List<Entity> {
-  @query_of(conditions).matching(@columns, @entities)
+  claim every entity: Entity { result.has(entity) == @matches(conditions, entity) }
+  claim is_in_slot_order(result)
+
+  query = @query_of(conditions)
+  proof matches_as_asked(self, query, conditions)
+  query.matching(@columns, @entities)
 }
 
 // Registers a routine. On its first run, every entity that matches is reported as added.
@@ -163,10 +168,13 @@ pub fn World.request_rescan(edit self, reader: Reader) fails Unregistered {
 }
 
 fn World.query_of(self, conditions: [Condition]) -> Query {
-  claim result.fits(@columns)
+  claim result.fits(@columns) and asks_for(result, conditions)
 
   var present = List<Size>(), absent = List<Size>(), watched = List<List<Size>>()
-  for condition in conditions {
+  for at, condition in conditions {
+    invariant lists_columns(present, absent, conditions[..at])
+      and lists_groups(watched, conditions[..at])
+
     match condition {
       :present(id) => present.push_unique(@column_of(id))
       :absent(id) => absent.push_unique(@column_of(id))
