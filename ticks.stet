@@ -4,7 +4,9 @@ pub module
 
 part ticks_spec
 
-import ./core/column { Column, are_empty_where_vacant, stamped_membership }
+import ./core/column {
+  Column, are_empty_where_vacant, is_stamped_if, stamped_membership, ticked_at_most,
+}
 import ./core/entities { Entities }
 import ./core/ledger { Fingerprint, Ledger, Tag, new_tag }
 import ./core/pages { Pages }
@@ -84,6 +86,8 @@ pub type World {
   claim every _, tracker in @trackers { tracker.is_valid(@columns, @entities) }
 
 pub fn World.new() -> World {
+  claim every entity: Entity { not result.is_alive(entity) }
+
   World {
     entities: Entities.new(),
     columns: [Column.new()],
@@ -95,6 +99,16 @@ pub fn World.new() -> World {
 
 // Makes an entity that has no components.
 pub fn World.spawn(edit self) -> Entity fails Full {
+  claim @follows(old self, :other)
+  claim if succeeds { @is_alive(result) and not (old self).has_spawned(result) }
+  claim if succeeds {
+    every other: Entity {
+      @is_alive(other) == (other == result or (old self).is_alive(other))
+    }
+  }
+
+  claim @has_same_components(old self)
+
   entity = @entities.spawn()
   @columns[alive_column].write(entity.slot)
   proof all_stay_valid(old self, @columns, @entities)
@@ -103,6 +117,18 @@ pub fn World.spawn(edit self) -> Entity fails Full {
 
 // Removes an entity from the world and from every table. Returns false if it was already gone.
 pub fn World.despawn(edit self, entity: Entity) -> ignorable Bool {
+  claim @follows(old self, :other)
+  claim result == (old self).is_alive(entity)
+  claim every other: Entity {
+    @is_alive(other) == (other != entity and (old self).is_alive(other))
+  }
+
+  claim every id: TableId {
+    every other: Entity {
+      @has(id, other) == (other != entity and (old self).has(id, other))
+    }
+  }
+
   if not @entities.despawn(entity) { return false }
   for index, edit column in @columns {
     invariant @columns.size == old @columns.size and @ledgers.size == @columns.size
@@ -138,6 +164,12 @@ pub fn World.matching(self, conditions: [Condition]) -> List<Entity> {
 
 // Registers a routine. On its first run, every entity that matches is reported as added.
 pub fn World.register(edit self, conditions: [Condition]) -> Reader uses Random {
+  claim @follows(old self, :other) and @has_same_contents(old self)
+  claim not (old @trackers).has(result)
+  claim @trackers.get(result) is some(added)
+    and added.is_new()
+    and asks_for(added.query, conditions)
+
   tracker = Tracker.new(@query_of(conditions))
   proof starts_valid(tracker, @columns, @entities)
   reader = Reader { id: @next_reader_id, tag: new_tag() }
@@ -148,12 +180,19 @@ pub fn World.register(edit self, conditions: [Condition]) -> Reader uses Random 
 
 // Frees what was kept for a reader. Returns false if it had already been unregistered.
 pub fn World.unregister(edit self, reader: Reader) -> ignorable Bool {
+  claim @follows(old self, :unregister(reader)) and @has_same_contents(old self)
+  claim result == (old @trackers).has(reader) and not @trackers.has(reader)
+
   @trackers.swap_remove(reader) is not none
 }
 
 // Starts a reader's run, and returns what has happened since its last one. The routine is free to
 // change the world as it goes through the report, and hears of those changes on its next run.
 pub fn World.read(edit self, reader: Reader) -> Report fails Unregistered {
+  claim @follows(old self, :read(reader)) and @has_same_contents(old self)
+  claim fails == not (old @trackers).has(reader)
+  claim if succeeds { @gave(result, reader, old self) }
+
   edit tracker = @trackers.get(reader) else fail Unregistered {}
   report = tracker.read(edit @columns, @entities)
   proof all_stay_valid(old self, @columns, @entities)
@@ -163,6 +202,12 @@ pub fn World.read(edit self, reader: Reader) -> Report fails Unregistered {
 // Makes a reader's next report a rescan, for a routine that has lost what it knew, or to test how a
 // routine handles one.
 pub fn World.request_rescan(edit self, reader: Reader) fails Unregistered {
+  claim @follows(old self, :request_rescan(reader)) and @has_same_contents(old self)
+  claim fails == not (old @trackers).has(reader)
+  claim if succeeds {
+    @trackers.get(reader) is some(now) and now.noted_request((old @trackers)[reader])
+  }
+
   edit tracker = @trackers.get(reader) else fail Unregistered {}
   tracker.request_rescan()
 }
@@ -199,6 +244,7 @@ fn World.column_of(self, id: TableId) -> Size {
 
 fn World.write(edit self, id: TableId, entity: Entity) {
   proved require @is_alive(entity)
+  claim @wrote(old self, id, entity) and @has(id, entity)
 
   @columns[id.column].write(entity.slot)
   proof all_stay_valid(old self, @columns, @entities)
@@ -206,6 +252,10 @@ fn World.write(edit self, id: TableId, entity: Entity) {
 
 // Returns false if the entity has no such component.
 fn World.remove(edit self, id: TableId, entity: Entity) -> Bool {
+  proved require @is_alive(entity)
+  claim result == (old self).has(id, entity) and not @has(id, entity)
+  claim if result { @wrote(old self, id, entity) } else { @is_unchanged(old self) }
+
   was_there = @columns[id.column].remove(entity.slot)
   proof all_stay_valid(old self, @columns, @entities)
   was_there
@@ -219,6 +269,9 @@ pub type Table<T: Owned> {
 }
 
 pub fn Table.new(edit world: World) -> Table<T> uses Random {
+  claim world.is_unchanged(old world)
+  claim every entity: Entity { not world.has(result.id, entity) }
+
   ledger = Ledger.new(new_tag())
   id = TableId { column: world.columns.size, tag: ledger.tag }
   world.columns.push(Column.new())
@@ -228,6 +281,8 @@ pub fn Table.new(edit world: World) -> Table<T> uses Random {
 }
 
 pub fn Table.has(self, world: World, entity: Entity) -> Bool {
+  claim result == world.has(@id, entity)
+
   @check_world(world)
   world.is_alive(entity) and world.columns[@id.column].present.has(entity.slot)
 }
@@ -250,6 +305,14 @@ pub inline fn Table.change<T: Owned, E>(
   entity: Entity,
   update: fn(edit T) fails E,
 ) -> ignorable Bool fails E {
+  claim @id == old @id and world.has_same_contents(old world)
+  claim if succeeds { result == world.has(@id, entity) }
+  claim if world.has(@id, entity) {
+    world.wrote(old world, @id, entity)
+  } else {
+    world.is_unchanged(old world)
+  }
+
   if not @has(world, entity) { return false }
   world.write(@id, entity)
   @note_edit(edit world, entity.slot)
@@ -259,6 +322,13 @@ pub inline fn Table.change<T: Owned, E>(
 
 // Gives an entity a component, or replaces the one that it has.
 pub fn Table.set(edit self, edit world: World, entity: Entity, take component: T) fails Despawned {
+  claim @id == old @id and fails == not (old world).is_alive(entity)
+  claim if succeeds {
+    world.wrote(old world, @id, entity) and world.has(@id, entity)
+  } else {
+    world.is_unchanged(old world)
+  }
+
   @check_world(world)
   if not world.is_alive(entity) { fail Despawned { entity } }
 
@@ -271,6 +341,14 @@ pub fn Table.set(edit self, edit world: World, entity: Entity, take component: T
 
 // Takes a component away from an entity, and returns it.
 pub fn Table.remove(edit self, edit world: World, entity: Entity) -> T? {
+  claim @id == old @id and not world.has(@id, entity)
+  claim (result is not none) == (old world).has(@id, entity)
+  claim if result is not none {
+    world.wrote(old world, @id, entity)
+  } else {
+    world.is_unchanged(old world)
+  }
+
   @check_world(world)
   if not world.is_alive(entity) or not world.remove(@id, entity) { return none }
   @note_edit(edit world, entity.slot)
@@ -280,6 +358,8 @@ pub fn Table.remove(edit self, edit world: World, entity: Entity) -> T? {
 // Frees the components of despawned entities now. Otherwise the next `set` does. Nothing can read
 // them in the meantime, so this only matters if they hold a lot of memory, or a file.
 pub fn Table.drop_despawned(edit self, edit world: World) {
+  claim @id == old @id and identical(world, World { ..old world, ledgers: world.ledgers })
+
   @check_world(world)
   while world.ledgers[@id.column].orphans.pop() is some(slot) {
     _ = @components.remove(slot)

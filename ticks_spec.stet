@@ -17,6 +17,82 @@ internal spec fn World.matches(self, conditions: [Condition], entity: Entity) ->
   }
 }
 
+// What a call does to a world
+
+// What a call was, as far as readers can tell.
+internal spec type Call =
+  | write(TableId, Entity)
+  | read(Reader)
+  | request_rescan(Reader)
+  | unregister(Reader)
+  | other
+
+internal spec fn Call.names(self, reader: Reader) -> Bool {
+  self is :read(named) | :request_rescan(named) | :unregister(named) and named == reader
+}
+
+// This is `before` after one call. The stamps show exactly what it did, no entity has come back,
+// and every reader that the call didn't name is where it was.
+internal spec fn World.follows(self, before: World, call: Call) -> Bool {
+  stamped_membership(before.columns, @columns)
+    and ticked_at_most(Int(call is :read(_)), before.columns, @columns)
+    and @stamped_writes(before, call)
+    and @entities.revived_none(before.entities)
+    and every reader, earlier in before.trackers {
+      call.names(reader)
+        or (@trackers.get(reader) is some(tracker)
+          and tracker.has_slept(earlier, before.entities, @entities))
+    }
+}
+
+spec fn World.stamped_writes(self, before: World, call: Call) -> Bool {
+  every at in 1..before.columns.size {
+    every entity: Entity {
+      if at < @columns.size and before.is_alive(entity) and @is_alive(entity) {
+        is_written = call is :write(id, written) and id.column == at and written == entity
+        is_stamped_if(is_written, before.columns[at].writes, @columns[at].writes, entity.slot)
+      }
+    }
+  }
+}
+
+// A call set, edited or removed this component, and no other.
+internal spec fn World.wrote(self, before: World, id: TableId, entity: Entity) -> Bool {
+  @follows(before, :write(id, entity))
+    and identical(@entities, before.entities)
+    and every other_id: TableId {
+      every other: Entity {
+        (other_id.column == id.column and other == entity)
+          or @has(other_id, other) == before.has(other_id, other)
+      }
+    }
+}
+
+internal spec fn World.is_unchanged(self, before: World) -> Bool {
+  @follows(before, :other) and @has_same_contents(before)
+}
+
+spec fn World.has_same_contents(self, before: World) -> Bool {
+  identical(@entities, before.entities) and @has_same_components(before)
+}
+
+spec fn World.has_same_components(self, before: World) -> Bool {
+  every id: TableId {
+    every entity: Entity { @has(id, entity) == before.has(id, entity) }
+  }
+}
+
+spec fn World.has_spawned(self, entity: Entity) -> Bool { @entities.has_reached(entity) }
+
+// A reader was given the report that it was due, and now knows of all that matches.
+spec fn World.gave(self, report: Report, reader: Reader, before: World) -> Bool {
+  before.trackers.get(reader) is some(earlier)
+    and @trackers.get(reader) is some(tracker)
+    and earlier.is_due(report, before.columns, before.entities)
+    and tracker.query == earlier.query
+    and tracker.has_just_run(@columns, @entities)
+}
+
 // How conditions become a Query
 
 spec fn asks_for(query: Query, conditions: [Condition]) -> Bool {

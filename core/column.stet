@@ -94,6 +94,13 @@ pub spec fn stamped_membership(before: [Column], after: [Column]) -> Bool {
   }
 }
 
+pub spec fn ticked_at_most(ticks: Int, before: [Column], after: [Column]) -> Bool {
+  after.size >= before.size and every at in 0..before.size {
+    after[at].writes.next_tick() <= before[at].writes.next_tick() + ticks
+      and after[at].membership.next_tick() <= before[at].membership.next_tick() + ticks
+  }
+}
+
 pub spec fn are_empty_where_vacant(columns: [Column], entities: Entities) -> Bool {
   every column in columns {
     every slot: u32 {
@@ -106,6 +113,6 @@ pub spec fn only_sealed(before: [Column], after: [Column]) -> Bool {
   after.size == before.size and every at in 0..after.size { after[at].only_sealed(before[at]) }
 }
 
-spec fn is_stamped_if(is_touched: Bool, before: Stamps, after: Stamps, slot: u32) -> Bool {
+pub spec fn is_stamped_if(is_touched: Bool, before: Stamps, after: Stamps, slot: u32) -> Bool {
   after.last_touch(slot) == if is_touched { before.next_tick() } else { before.last_touch(slot) }
 }

@@ -129,3 +129,11 @@ pub spec fn Entities.only_despawned(self, before: Entities, gone: Entity) -> Boo
         and (@has_reached(entity) or not before.has_reached(entity))
     }
 }
+
+pub spec fn Entities.revived_none(self, before: Entities) -> Bool {
+  every entity: Entity {
+    if before.has_reached(entity) {
+      @has_reached(entity) and (before.is_alive(entity) or not @is_alive(entity))
+    }
+  }
+}

@@ -80,11 +80,7 @@ pub fn Tracker.request_rescan(edit self) {
 pub fn Tracker.read(edit self, edit columns: [Column], entities: Entities) -> Report {
   proved require @is_valid(columns, entities)
   claim (old self).is_due(result, old columns, entities)
-  claim @is_valid(columns, entities) and @is_up_to_date(columns) and @progress is :following
-  claim every entity: Entity {
-    @was_given(entities, entity) == @wants(columns, entities, entity)
-  }
-
+  claim @is_valid(columns, entities) and @has_just_run(columns, entities)
   claim @query == old @query and only_sealed(old columns, columns)
 
   report: Report = match @progress {

@@ -51,8 +51,26 @@ pub spec fn Tracker.is_too_old(self, columns: [Column]) -> Bool {
     }
 }
 
+pub spec fn Tracker.has_just_run(self, columns: [Column], entities: Entities) -> Bool {
+  @progress is :following and @is_up_to_date(columns) and every entity: Entity {
+    @was_given(entities, entity) == @wants(columns, entities, entity)
+  }
+}
+
+// This is `before`, with the same cursors and the same entities from its last run.
+pub spec fn Tracker.has_slept(
+  self,
+  before: Tracker,
+  entities: Entities,
+  later_entities: Entities,
+) -> Bool {
+  @only_learned(before) and every entity: Entity {
+    @was_given(later_entities, entity) == before.was_given(entities, entity)
+  }
+}
+
 // Each cursor is at its stamps' latest tick, and that's over.
-pub spec fn Tracker.is_up_to_date(self, columns: [Column]) -> Bool {
+spec fn Tracker.is_up_to_date(self, columns: [Column]) -> Bool {
   (every cursor in @membership { cursor.is_at_end_of_membership(columns) })
     and every group in @watched {
       every cursor in group { cursor.is_at_end_of_writes(columns) }
