@@ -2,6 +2,7 @@
 // users can't import it.
 import ./core/entities { Entities, Entity }
 import ./core/stamps { Stamps }
+import ./ticks { Call, Condition, History, Reader, Table, World, history_is_kept, history_is_told }
 
 // All that can happen to a table's stamps: a write, or the run of some reader.
 pub type Event = touch(u32) | seal
@@ -67,4 +68,91 @@ pub fn despawn_then_spawn(edit entities: Entities, gone: Entity, events: [LifeEv
   }
 
   entities.spawn()
+}
+
+pub data Game { world: World, tables: List<Table<Int>> }
+
+// Every call that can change a world or a table. A Size is the position of a table.
+pub type GameEvent =
+  | spawn
+  | despawn(Entity)
+  | add_table
+  | set(Size, Entity, Int)
+  | change(Size, Entity, Int)
+  | remove(Size, Entity)
+  | drop_despawned(Size)
+  | register(List<Condition>)
+  | unregister(Reader)
+  | request_rescan(Reader)
+  | read(Reader)
+
+// Makes a call, which may fail, and returns what it was.
+fn Game.play(edit self, event: GameEvent) -> ProofOnly<Call> {
+  claim @world.results_from(old @world, result)
+  claim if result is :unregister(reader) { event == :unregister(reader) }
+
+  match event {
+    :spawn => _ = @world.spawn() catch _ { return proof_only(:other) }
+    :despawn(entity) => @world.despawn(entity)
+    :add_table => @tables.push(Table<Int>.new(edit @world))
+    :set(at, entity, value) => {
+      @tables[at].set(edit @world, entity, value) catch _ { return proof_only(:other) }
+      return proof_only(:write(@tables[at].id, entity))
+    }
+    :change(at, entity, value) => if @tables[at].change(
+      edit @world,
+      entity,
+      (edit x) => x = value,
+    ) {
+      return proof_only(:write(@tables[at].id, entity))
+    }
+    :remove(at, entity) => if @tables[at].remove(edit @world, entity) is not none {
+      return proof_only(:write(@tables[at].id, entity))
+    }
+    :drop_despawned(at) => @tables[at].drop_despawned(edit @world)
+    :register(conditions) => _ = @world.register(conditions)
+    :unregister(reader) => {
+      @world.unregister(reader)
+      return proof_only(:unregister(reader))
+    }
+    :request_rescan(reader) => {
+      @world.request_rescan(reader) catch _ {}
+      return proof_only(:request_rescan(reader))
+    }
+    :read(reader) => {
+      _ = @world.read(reader) catch _ {}
+      return proof_only(:read(reader))
+    }
+  }
+
+  proof_only(:other)
+}
+
+// A reader is registered with any query in any world, any calls follow, and then it runs. Those
+// calls may include its own earlier runs, so this covers every report that it's ever given.
+pub fn register_then_read(
+  edit game: Game,
+  conditions: [Condition],
+  events: [GameEvent],
+  entity: Entity,
+) -> ProofOnly<Bool> {
+  // The report says just what the calls did to the entity, as history.stet spells out.
+  claim succeeds and result
+
+  reader = game.world.register(conditions)
+  spec var history = History {}
+  for event in events {
+    invariant game.world.recalls(history, reader, conditions, entity)
+
+    if event == :unregister(reader) { continue }
+    spec before = game.world
+    _call = game.play(event)
+    proof history_is_kept(before, game.world, _call, history, reader, conditions, entity)
+    spec history = history.after(_call, reader, entity, game.world.matches(conditions, entity))
+  }
+
+  spec last = game.world
+  _report = game.world.read(reader)
+  proof history_is_told(last, game.world, _report, history, reader, conditions, entity)
+  proof_only(history.is_told_by(_report, conditions, entity, last.matches(conditions, entity)))
 }

@@ -2,7 +2,7 @@
 
 pub module
 
-part ticks_spec
+part history, ticks_spec
 
 import ./core/column {
   Column, are_empty_where_vacant, is_stamped_if, stamped_membership, ticked_at_most,
@@ -12,7 +12,10 @@ import ./core/ledger { Fingerprint, Ledger, Tag, new_tag }
 import ./core/pages { Pages }
 import ./core/query { Query, is_in_slot_order }
 import ./core/stamps
-import ./core/tracker { Tracker, starts_valid, stays_valid, survives_despawn }
+import ./core/tracker {
+  Tracker, sees_what_is_written, starts_afresh, keeps_what_matches, starts_valid, stays_valid,
+  survives_despawn,
+}
 
 // A reader is told to rescan once a table that it follows has ticked more often than this since its
 // last run. A table ticks when it's written to for the first time since a reader of it ran.

@@ -17,6 +17,18 @@ internal spec fn World.matches(self, conditions: [Condition], entity: Entity) ->
   }
 }
 
+// Whether an entity counts as changed, if its components in these columns were written.
+internal spec fn counts_as_changed(conditions: [Condition], written: SpecSet<Size>) -> Bool {
+  (any condition in conditions { condition is :changed(_) | :any_changed(_) })
+    and every condition in conditions {
+      match condition {
+        :changed(id) => written.has(id.column)
+        :any_changed(ids) => any id in ids { written.has(id.column) }
+        :present(_) | :absent(_) => true
+      }
+    }
+}
+
 // What a call does to a world
 
 // What a call was, as far as readers can tell.
@@ -46,7 +58,7 @@ internal spec fn World.follows(self, before: World, call: Call) -> Bool {
 }
 
 spec fn World.stamped_writes(self, before: World, call: Call) -> Bool {
-  every at in 1..before.columns.size {
+  every at in 0..before.columns.size {
     every entity: Entity {
       if at < @columns.size and before.is_alive(entity) and @is_alive(entity) {
         is_written = call is :write(id, written) and id.column == at and written == entity
@@ -85,7 +97,7 @@ spec fn World.has_same_components(self, before: World) -> Bool {
 spec fn World.has_spawned(self, entity: Entity) -> Bool { @entities.has_reached(entity) }
 
 // A reader was given the report that it was due, and now knows of all that matches.
-spec fn World.gave(self, report: Report, reader: Reader, before: World) -> Bool {
+internal spec fn World.gave(self, report: Report, reader: Reader, before: World) -> Bool {
   before.trackers.get(reader) is some(earlier)
     and @trackers.get(reader) is some(tracker)
     and earlier.is_due(report, before.columns, before.entities)
@@ -138,6 +150,11 @@ proof fn matches_as_asked(world: World, query: Query, conditions: [Condition]) {
     world.matches(conditions, entity)
       == (world.is_alive(entity) and query.matches(world.columns, entity.slot))
   }
+}
+
+proof fn changes_as_asked(query: Query, conditions: [Condition], written: SpecSet<Size>) {
+  require asks_for(query, conditions)
+  claim counts_as_changed(conditions, written) == query.is_met_by(written)
 }
 
 // Keeping the trackers valid

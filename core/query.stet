@@ -108,6 +108,12 @@ pub spec fn Query.matches(self, columns: [Column], slot: u32) -> Bool {
   has_all(columns, @present, slot) and has_none(columns, @absent, slot)
 }
 
+pub spec fn Query.is_met_by(self, written: SpecSet<Size>) -> Bool {
+  not @watched.is_empty() and every group in @watched {
+    any column in group { written.has(column) }
+  }
+}
+
 // Whether all the columns that it names are there.
 pub spec fn Query.fits(self, columns: [Column]) -> Bool {
   (every column in @present + @absent { column < columns.size }) and every group in @watched {

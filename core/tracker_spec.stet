@@ -27,7 +27,7 @@ spec fn Tracker.came_or_went_at(self, columns: [Column], slot: u32) -> Bool {
   }
 }
 
-spec fn Tracker.is_written_at(self, columns: [Column], slot: u32) -> Bool {
+pub spec fn Tracker.is_written_at(self, columns: [Column], slot: u32) -> Bool {
   not @watched.is_empty() and every group in @watched {
     any cursor in group { cursor.has_missed_write(columns, slot) }
   }
@@ -35,6 +35,35 @@ spec fn Tracker.is_written_at(self, columns: [Column], slot: u32) -> Bool {
 
 spec fn Cursor.has_missed_write(self, columns: [Column], slot: u32) -> Bool {
   @column < columns.size and columns[@column].writes.last_touch(slot) > @since
+}
+
+// Of the columns that it watches, these are the ones in which a slot was written since the last
+// run.
+pub spec fn Tracker.has_missed_just(
+  self,
+  written: SpecSet<Size>,
+  columns: [Column],
+  slot: u32,
+) -> Bool {
+  every group in @watched {
+    every cursor in group {
+      cursor.has_missed_write(columns, slot) == written.has(cursor.column)
+    }
+  }
+}
+
+// Stamps only move on to another tick when a reader runs.
+pub spec fn Tracker.has_slept_at_most(self, runs: Int, columns: [Column]) -> Bool {
+  (every cursor in @membership {
+    cursor.column < columns.size
+      and columns[cursor.column].membership.next_tick() <= cursor.since + 1 + runs
+  })
+    and every group in @watched {
+      every cursor in group {
+        cursor.column < columns.size
+          and columns[cursor.column].writes.next_tick() <= cursor.since + 1 + runs
+      }
+    }
 }
 
 // Whether stamps that it follows have ticked more than 60,000 times since the last run.
@@ -245,6 +274,59 @@ pub proof fn survives_despawn(
   prove every slot: u32 { later.is_valid_at(later_columns, later_entities, slot) } by {
     sees_membership(tracker, columns, later_columns, slot)
   }
+}
+
+pub proof fn keeps_what_matches(
+  tracker: Tracker,
+  columns: [Column],
+  entities: Entities,
+  later: Tracker,
+  later_columns: [Column],
+  later_entities: Entities,
+  entity: Entity,
+) {
+  require tracker.is_valid(columns, entities) and later.is_valid(later_columns, later_entities)
+  require tracker.progress is :following and later.has_slept(tracker, entities, later_entities)
+  require stamped_membership(columns, later_columns) and later_entities.revived_none(entities)
+  claim later.has_kept(later_columns, later_entities, entity)
+    == (tracker.has_kept(columns, entities, entity)
+      and later.wants(later_columns, later_entities, entity))
+
+  sees_membership(tracker, columns, later_columns, entity.slot)
+}
+
+pub proof fn starts_afresh(
+  tracker: Tracker,
+  columns: [Column],
+  entities: Entities,
+  entity: Entity,
+) {
+  require tracker.is_valid(columns, entities) and tracker.has_just_run(columns, entities)
+  claim tracker.has_kept(columns, entities, entity) == tracker.wants(columns, entities, entity)
+  claim tracker.has_missed_just(SpecSet<Size>(), columns, entity.slot)
+  claim tracker.has_slept_at_most(0, columns)
+
+  prove every column in columns {
+    column.writes.last_touch(entity.slot) <= column.writes.latest
+  } by {
+    touch_shows_in_block(column.writes, entity.slot)
+  }
+
+  prove every column in columns {
+    column.membership.last_touch(entity.slot) <= column.membership.latest
+  } by {
+    touch_shows_in_block(column.membership, entity.slot)
+  }
+}
+
+pub proof fn sees_what_is_written(
+  tracker: Tracker,
+  written: SpecSet<Size>,
+  columns: [Column],
+  slot: u32,
+) {
+  require tracker.has_missed_just(written, columns, slot)
+  claim tracker.is_written_at(columns, slot) == tracker.query.is_met_by(written)
 }
 
 // Partway through a run

@@ -1,0 +1,153 @@
+// What a reader should be told of one entity, going by the calls that were made and not by any
+// stamps. proved.stet shows that it's told just that. None of this is compiled.
+part of ticks
+
+// What has happened since the reader's last run.
+internal spec data History {
+  has_run: Bool = false,
+  asked_for_rescan: Bool = false,
+  other_runs: Int = 0,
+  matched_then: Bool = false,
+  matched_throughout: Bool = false,
+  written: SpecSet<Size> = SpecSet<Size>(),  // The columns in which the entity was written.
+}
+
+// `matches` says whether the entity matches the reader's query once the call is done.
+internal spec fn History.after(
+  self,
+  call: Call,
+  reader: Reader,
+  entity: Entity,
+  matches: Bool,
+) -> History {
+  next = History { ..self, matched_throughout: @matched_throughout and matches }
+  match call {
+    :read(runner) if runner == reader => History {
+      has_run: true,
+      matched_then: matches,
+      matched_throughout: matches,
+    }
+    :read(_) => History { ..next, other_runs: @other_runs + 1 }
+    :request_rescan(asker) if asker == reader => History { ..next, asked_for_rescan: true }
+    :write(id, written) if written == entity => History {
+      ..next,
+      written: @written.with_key(id.column),
+    }
+    else => next
+  }
+}
+
+internal spec fn History.is_told_by(
+  self,
+  report: Report,
+  conditions: [Condition],
+  entity: Entity,
+  matches: Bool,
+) -> Bool {
+  match report {
+    :changes(changes) => not @asked_for_rescan
+      and changes.removed.has(entity) == (@matched_then and not @matched_throughout)
+      and changes.added.has(entity) == (matches and not @matched_throughout)
+      and changes.changed.has(entity)
+        == (@matched_throughout and counts_as_changed(conditions, @written))
+    :rescan(rescan) => (@asked_for_rescan or (@has_run and @other_runs >= 60_000))
+      and rescan.removed.has(entity) == (@matched_then and not matches)
+      and rescan.matching.has(entity) == matches
+  }
+}
+
+// The rest is how that's proved. A reader's tracker and the stamps hold its history between them.
+internal spec fn World.recalls(
+  self,
+  history: History,
+  reader: Reader,
+  conditions: [Condition],
+  entity: Entity,
+) -> Bool {
+  opaque
+
+  @trackers.get(reader) is some(tracker)
+    and asks_for(tracker.query, conditions)
+    and (tracker.progress is :rescan_requested) == history.asked_for_rescan
+    and (history.asked_for_rescan or (tracker.progress is :following) == history.has_run)
+    and tracker.was_given(@entities, entity) == history.matched_then
+    and (history.asked_for_rescan
+      or tracker.has_kept(@columns, @entities, entity) == history.matched_throughout)
+    and if tracker.progress is :following {
+      tracker.has_slept_at_most(history.other_runs, @columns)
+        and (not history.matched_throughout
+          or tracker.has_missed_just(history.written, @columns, entity.slot))
+    } else {
+      true
+    }
+}
+
+// As `follows`, and also says what became of a reader that ran or asked for a rescan.
+internal spec fn World.results_from(self, before: World, call: Call) -> Bool {
+  @follows(before, call) and match call {
+    :read(reader) if before.trackers.get(reader) is some(earlier) => {
+      @trackers.get(reader) is some(tracker)
+        and tracker.query == earlier.query
+        and tracker.has_just_run(@columns, @entities)
+    }
+    :request_rescan(reader) if before.trackers.get(reader) is some(earlier) => {
+      identical(@entities, before.entities)
+        and @trackers.get(reader) is some(tracker)
+        and tracker.noted_request(earlier)
+    }
+    else => true
+  }
+}
+
+internal proof fn history_is_kept(
+  before: World,
+  after: World,
+  call: Call,
+  history: History,
+  reader: Reader,
+  conditions: [Condition],
+  entity: Entity,
+) {
+  require before.recalls(history, reader, conditions, entity) and after.results_from(before, call)
+  require not (call is :unregister(gone) and gone == reader)
+  claim after.recalls(
+    history.after(call, reader, entity, after.matches(conditions, entity)),
+    reader,
+    conditions,
+    entity,
+  )
+
+  unfold before.recalls(history, reader, conditions, entity)
+  (earlier, tracker) = (before.trackers[reader], after.trackers[reader])
+  matches_as_asked(after, tracker.query, conditions)
+  if call is :read(runner) and runner == reader {
+    starts_afresh(tracker, after.columns, after.entities, entity)
+  }
+
+  if not call.names(reader) and earlier.progress is :following {
+    keeps_what_matches(
+      earlier, before.columns, before.entities, tracker, after.columns, after.entities, entity,
+    )
+  }
+}
+
+internal proof fn history_is_told(
+  world: World,
+  after: World,
+  report: Report,
+  history: History,
+  reader: Reader,
+  conditions: [Condition],
+  entity: Entity,
+) {
+  require world.recalls(history, reader, conditions, entity) and after.gave(report, reader, world)
+  claim history.is_told_by(report, conditions, entity, world.matches(conditions, entity))
+
+  unfold world.recalls(history, reader, conditions, entity)
+  tracker = world.trackers[reader]
+  matches_as_asked(world, tracker.query, conditions)
+  changes_as_asked(tracker.query, conditions, history.written)
+  if tracker.progress is :following and history.matched_throughout {
+    sees_what_is_written(tracker, history.written, world.columns, entity.slot)
+  }
+}
