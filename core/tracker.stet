@@ -83,6 +83,10 @@ pub fn Tracker.read(edit self, edit columns: [Column], entities: Entities) -> Re
   claim @is_valid(columns, entities) and @has_just_run(columns, entities)
   claim @query == old @query and only_sealed(old columns, columns)
 
+  // Apart from a first run or a rescan, it looks only inside blocks that were touched.
+  claim before Query.slots_matching(_, _, block) { (old self).may_look_in(block, old columns) }
+  claim before Stamps.slots_touched(_, block, _) { (old self).may_look_in(block, old columns) }
+
   report: Report = match @progress {
     :never_ran => :changes(Changes { added: @rescan(columns, entities).matching })
     :following if not @has_overslept(columns) => :changes(@follow(columns, entities))
@@ -150,6 +154,9 @@ fn Tracker.follow(edit self, columns: [Column], entities: Entities) -> Changes {
   claim @only_learned(old self) and @despawned.is_empty()
   claim every slot: u32 { @known.contains(slot) == @query.matches(columns, slot) }
 
+  claim before Query.slots_matching(_, _, block) { (old self).is_touched(block, columns) }
+  claim before Stamps.slots_touched(_, block, _) { (old self).is_touched(block, columns) }
+
   spec start = self
   var changes = Changes { removed: replace(edit @despawned, []) }
   for region in 0..entities.slot_count().ceil_div(slots_per_region) {
@@ -182,6 +189,10 @@ fn Tracker.blocks_to_visit(self, columns: [Column], region: Size) -> u64 {
         and (@came_or_went_at(columns, slot) or @is_written_at(columns, slot)) {
       has_bit(result, slot / 64 % 64)
     }
+  }
+
+  claim every k in 0..64 {
+    if has_bit(result, k) { @is_touched(region * 64 + k, columns) }
   }
 
   @came_or_went(columns, (stamps, since) => stamps.blocks_touched(region, since))

@@ -159,6 +159,26 @@ spec fn Tracker.is_right_to_rescan(
     and rescan.matching.has(entity) == wants
 }
 
+// The blocks that a run may look inside
+
+spec fn Tracker.may_look_in(self, block: Int, columns: [Column]) -> Bool {
+  @progress is not :following or @is_too_old(columns) or @is_touched(block, columns)
+}
+
+// Whether stamps that it follows were touched anywhere in a block since the last run.
+spec fn Tracker.is_touched(self, block: Int, columns: [Column]) -> Bool {
+  (any cursor in @membership {
+    cursor.column < columns.size
+      and columns[cursor.column].membership.tick_of_block(block) > cursor.since
+  })
+    or any group in @watched {
+      any cursor in group {
+        cursor.column < columns.size
+          and columns[cursor.column].writes.tick_of_block(block) > cursor.since
+      }
+    }
+}
+
 // What holds between any two calls on a world
 
 pub spec fn Tracker.is_valid(self, columns: [Column], entities: Entities) -> Bool {
