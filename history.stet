@@ -37,6 +37,8 @@ internal spec fn History.after(
   }
 }
 
+internal spec fn History.has_written(self, id: TableId) -> Bool { @written.has(id.column) }
+
 internal spec fn History.is_told_by(
   self,
   report: Report,

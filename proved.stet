@@ -2,7 +2,9 @@
 // users can't import it.
 import ./core/entities { Entities, Entity }
 import ./core/stamps { Stamps }
-import ./ticks { Call, Condition, History, Reader, Table, World, history_is_kept, history_is_told }
+import ./ticks {
+  Call, Condition, History, Reader, Table, TableId, World, history_is_kept, history_is_told,
+}
 
 // All that can happen to a table's stamps: a write, or the run of some reader.
 pub type Event = touch(u32) | seal
@@ -90,6 +92,15 @@ pub type GameEvent =
 fn Game.play(edit self, event: GameEvent) -> ProofOnly<Call> {
   claim @world.results_from(old @world, result)
   claim if result is :unregister(reader) { event == :unregister(reader) }
+  claim if result is :read(reader) { event == :read(reader) }
+  claim every at, before in old @tables {
+    at < @tables.size and @tables[at].id == before.id and every entity: Entity {
+      is_written = result is :write(id, written) and id == before.id and written == entity
+      is_written
+        or not @world.has(before.id, entity)
+        or @tables[at].value_of(entity) == before.value_of(entity)
+    }
+  }
 
   match event {
     :spawn => _ = @world.spawn() catch _ { return proof_only(:other) }
@@ -155,4 +166,100 @@ pub fn register_then_read(
   _report = game.world.read(reader)
   proof history_is_told(last, game.world, _report, history, reader, conditions, entity)
   proof_only(history.is_told_by(_report, conditions, entity, last.matches(conditions, entity)))
+}
+
+// A renderer draws one table's components, and redraws only what it's told to. Its query may also
+// ask that any others be present or absent. Returns what's on its screen for one entity, after any
+// calls and then a last run.
+pub fn draw_from_reports(
+  edit game: Game,
+  at: Size,
+  conditions: [Condition],
+  events: [GameEvent],
+  entity: Entity,
+) -> Int? {
+  proved require at < game.tables.size and watches_only(conditions, game.tables[at].id)
+
+  // The screen is never out of date, and has no ghosts.
+  claim succeeds
+    and at < game.tables.size
+    and result
+      == if game.world.matches(conditions, entity) {
+        game.tables[at].value_of(entity)
+      } else {
+        none
+      }
+
+  reader = game.world.register(conditions)
+  var drawn: Int? = none
+  spec id = game.tables[at].id
+  spec var history = History {}
+  for event in events {
+    invariant at < game.tables.size and game.tables[at].id == id
+    invariant game.world.recalls(history, reader, conditions, entity)
+    invariant is_drawn(drawn, history, game.tables[at], entity)
+
+    if event == :unregister(reader) { continue }
+    spec before = game.world
+    if event == :read(reader) {
+      game.redraw(edit drawn, reader, at, entity, proof_only(history), conditions)
+      spec history =
+        history.after(:read(reader), reader, entity, game.world.matches(conditions, entity))
+    } else {
+      _call = game.play(event)
+      proof history_is_kept(before, game.world, _call, history, reader, conditions, entity)
+      spec history = history.after(_call, reader, entity, game.world.matches(conditions, entity))
+    }
+  }
+
+  game.redraw(edit drawn, reader, at, entity, proof_only(history), conditions)
+  drawn
+}
+
+spec fn watches_only(conditions: [Condition], id: TableId) -> Bool {
+  conditions.has(:changed(id)) and every condition in conditions {
+    condition is :present(_) | :absent(_) or condition == :changed(id)
+  }
+}
+
+spec fn is_drawn(drawn: Int?, history: History, table: Table<Int>, entity: Entity) -> Bool {
+  (history.matched_then or (drawn is none and not history.matched_throughout))
+    and (not history.matched_throughout
+      or history.has_written(table.id)
+      or drawn == table.value_of(entity))
+}
+
+fn Game.redraw(
+  edit self,
+  edit drawn: Int?,
+  reader: Reader,
+  at: Size,
+  entity: Entity,
+  history: ProofOnly<History>,
+  conditions: [Condition],
+) {
+  proved require at < @tables.size and watches_only(conditions, @tables[at].id)
+  proved require @world.recalls(history, reader, conditions, entity)
+    and is_drawn(drawn, history, @tables[at], entity)
+  claim succeeds and identical(@tables, old @tables)
+  claim @world.recalls(
+    history.after(:read(reader), reader, entity, @world.matches(conditions, entity)),
+    reader,
+    conditions,
+    entity,
+  )
+  claim drawn
+    == if @world.matches(conditions, entity) { @tables[at].value_of(entity) } else { none }
+
+  report = @world.read(reader)
+  proof history_is_told(old @world, @world, report, history, reader, conditions, entity)
+  proof history_is_kept(old @world, @world, :read(reader), history, reader, conditions, entity)
+  (erases, draws) = match report {
+    :changes(changes) =>
+      (changes.removed.has(entity), changes.added.has(entity) or changes.changed.has(entity))
+    :rescan(rescan) => (rescan.removed.has(entity), rescan.matching.has(entity))
+  }
+
+  if erases { drawn = none }
+  if draws { drawn = @tables[at].get(@world, entity) }
 }

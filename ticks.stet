@@ -85,6 +85,11 @@ pub type World {
       @columns.size > alive_column and @columns[alive_column].has(slot)
     }
   }
+  claim every at, ledger in @ledgers {
+    every slot in ledger.orphans {
+      alive_column < at < @columns.size and not @columns[at].has(slot)
+    }
+  }
   claim every reader, _ in @trackers { reader.id < @next_reader_id }
   claim every _, tracker in @trackers { tracker.is_valid(@columns, @entities) }
 
@@ -141,6 +146,10 @@ pub fn World.despawn(edit self, entity: Entity) -> ignorable Bool {
       } else {
         identical(@columns[at], (old @columns)[at])
       }
+    }
+
+    invariant every at, ledger in @ledgers {
+      every slot in ledger.orphans { at != alive_column and not @columns[at].has(slot) }
     }
 
     if column.remove(entity.slot) and index != alive_column {
@@ -247,6 +256,7 @@ fn World.column_of(self, id: TableId) -> Size {
 
 fn World.write(edit self, id: TableId, entity: Entity) {
   proved require @is_alive(entity)
+  proved require id.column < @ledgers.size and not @ledgers[id.column].orphans.has(entity.slot)
   claim @wrote(old self, id, entity) and @has(id, entity)
 
   @columns[id.column].write(entity.slot)
@@ -293,6 +303,8 @@ pub fn Table.has(self, world: World, entity: Entity) -> Bool {
 // Lends a component to be read, which isn't a change.
 pub fn Table.get(self, world: World, entity: Entity) -> read T? {
   from self
+  claim (result is not none) == world.has(@id, entity)
+  claim if result is some(component) { identical(@value_of(entity), some(component)) }
 
   if @has(world, entity) { @stored(entity) } else { none }
 }
@@ -316,6 +328,8 @@ pub inline fn Table.change<T: Owned, E>(
     world.is_unchanged(old world)
   }
 
+  claim @keeps_values(old self, world, but: entity)
+
   if not @has(world, entity) { return false }
   world.write(@id, entity)
   @note_edit(edit world, entity.slot)
@@ -331,6 +345,9 @@ pub fn Table.set(edit self, edit world: World, entity: Entity, take component: T
   } else {
     world.is_unchanged(old world)
   }
+
+  claim if succeeds { identical(@value_of(entity), some(component)) }
+  claim @keeps_values(old self, world, but: entity)
 
   @check_world(world)
   if not world.is_alive(entity) { fail Despawned { entity } }
@@ -352,6 +369,9 @@ pub fn Table.remove(edit self, edit world: World, entity: Entity) -> T? {
     world.is_unchanged(old world)
   }
 
+  claim result is none or identical(result, (old self).value_of(entity))
+  claim @keeps_values(old self, world, but: entity)
+
   @check_world(world)
   if not world.is_alive(entity) or not world.remove(@id, entity) { return none }
   @note_edit(edit world, entity.slot)
@@ -362,6 +382,8 @@ pub fn Table.remove(edit self, edit world: World, entity: Entity) -> T? {
 // them in the meantime, so this only matters if they hold a lot of memory, or a file.
 pub fn Table.drop_despawned(edit self, edit world: World) {
   claim @id == old @id and identical(world, World { ..old world, ledgers: world.ledgers })
+  claim @id.column < world.ledgers.size and world.ledgers[@id.column].orphans.is_empty()
+  claim @keeps_values(old self, world, but: none)
 
   @check_world(world)
   while world.ledgers[@id.column].orphans.pop() is some(slot) {

@@ -105,6 +105,18 @@ internal spec fn World.gave(self, report: Report, reader: Reader, before: World)
     and tracker.has_just_run(@columns, @entities)
 }
 
+// What a table has in an entity's slot, which is what `get` returns if the entity has a component.
+internal spec fn Table.value_of(self, entity: Entity) -> T? { @components.value_at(entity.slot) }
+
+// Every entity that has a component, apart from one, has the same as it had before.
+spec fn Table.keeps_values(self, before: Table<T>, world: World, but: Entity?) -> Bool {
+  every entity: Entity {
+    if entity != but and world.has(@id, entity) {
+      identical(@value_of(entity), before.value_of(entity))
+    }
+  }
+}
+
 // How conditions become a Query
 
 spec fn asks_for(query: Query, conditions: [Condition]) -> Bool {

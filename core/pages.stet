@@ -3,8 +3,8 @@
 
 const page_size = 64
 
-// Each page is either empty or of full size.
 pub type Pages<T: Owned> { pages: List<List<T?>> }
+  claim every page in @pages { page.is_empty() or page.size == page_size }
 
 pub fn Pages.new() -> Pages<T> { Pages { pages: [] } }
 
@@ -14,6 +14,8 @@ pub fn Pages.get(self, slot: u32) -> edit T? {
 }
 
 pub fn Pages.put(edit self, slot: u32, take value: T) {
+  claim identical(@value_at(slot), some(value)) and @differs_only_at(slot, old self)
+
   while @pages.size <= Int(slot) / page_size { @pages.push([]) }
   edit page = @pages[Int(slot) / page_size]
   if page.is_empty() { page = List<T?>.filled_by(page_size, _ => none) }
@@ -21,6 +23,22 @@ pub fn Pages.put(edit self, slot: u32, take value: T) {
 }
 
 pub fn Pages.remove(edit self, slot: u32) -> T? {
+  claim identical(result, (old self).value_at(slot))
+  claim @value_at(slot) is none and @differs_only_at(slot, old self)
+
   edit page = try @pages.get(Int(slot) / page_size)
   if page.is_empty() { none } else { page[Int(slot) % page_size].take() }
+}
+
+// The claims above are written in terms of these definitions, which are never compiled.
+
+pub spec fn Pages.value_at(self, slot: u32) -> T? {
+  page = try @pages.get(slot / 64)
+  if slot % 64 < page.size { page[slot % 64] } else { none }
+}
+
+pub spec fn Pages.differs_only_at(self, slot: u32, before: Pages<T>) -> Bool {
+  every other: u32 {
+    other == slot or identical(@value_at(other), before.value_at(other))
+  }
 }
