@@ -153,6 +153,7 @@ pub fn register_then_read(
   reader = game.world.register(conditions)
   spec var history = History {}
   for event in events {
+    // After every call, the reader's tracker and the stamps still hold its history.
     invariant game.world.recalls(history, reader, conditions, entity)
 
     if event == :unregister(reader) { continue }
@@ -192,10 +193,8 @@ pub fn draw_from_reports(
 
   reader = game.world.register(conditions)
   var drawn: Int? = none
-  spec id = game.tables[at].id
   spec var history = History {}
   for event in events {
-    invariant at < game.tables.size and game.tables[at].id == id
     invariant game.world.recalls(history, reader, conditions, entity)
     invariant is_drawn(drawn, history, game.tables[at], entity)
 

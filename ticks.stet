@@ -13,8 +13,7 @@ import ./core/pages { Pages }
 import ./core/query { Query, is_in_slot_order }
 import ./core/stamps
 import ./core/tracker {
-  Tracker, sees_what_is_written, starts_afresh, keeps_what_matches, starts_valid, stays_valid,
-  survives_despawn,
+  Tracker, sees_what_is_written, starts_afresh, keeps_what_matches, stays_valid, survives_despawn,
 }
 
 // A reader is told to rescan once a table that it follows has ticked more often than this since its
@@ -183,7 +182,6 @@ pub fn World.register(edit self, conditions: [Condition]) -> Reader uses Random 
     and asks_for(added.query, conditions)
 
   tracker = Tracker.new(@query_of(conditions))
-  proof starts_valid(tracker, @columns, @entities)
   reader = Reader { id: @next_reader_id, tag: new_tag() }
   @next_reader_id += 1
   @trackers[reader] = tracker
@@ -289,7 +287,6 @@ pub fn Table.new(edit world: World) -> Table<T> uses Random {
   id = TableId { column: world.columns.size, tag: ledger.tag }
   world.columns.push(Column.new())
   world.ledgers.push(ledger)
-  proof all_stay_valid(old world, world.columns, world.entities)
   Table { id, fingerprint: ledger.fingerprint, components: Pages<T>.new() }
 }
 

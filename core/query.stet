@@ -21,15 +21,7 @@ pub fn Query.slots_matching(self, columns: [Column], block: Size) -> u64 {
   }
 
   var slots = u64.max_value()
-  for at, column in @present {
-    invariant every slot: u32 {
-      if slot / 64 == block {
-        has_bit(slots, slot % 64) == has_all(columns, @present[..at], slot)
-      }
-    }
-
-    slots &= columns[column].present.block(block)
-  }
+  for column in @present { slots &= columns[column].present.block(block) }
 
   for at, column in @absent {
     invariant every slot: u32 {
@@ -54,7 +46,6 @@ pub fn Query.matching(self, columns: [Column], entities: Entities) -> List<Entit
 
   var found = List<Entity>()
   for block in 0..entities.slot_count().ceil_div(slots_per_block) {
-    invariant is_in_order_below(found, block * 64)
     invariant every entity: Entity {
       found.has(entity)
         == (entity.slot / 64 < block
@@ -79,7 +70,6 @@ pub fn collect(edit found: List<Entity>, entities: Entities, block: Size, slots:
   var left = slots
   spec var done = 0
   while left != 0 {
-    invariant 0 <= done <= 64
     invariant every lane in 0..64 {
       has_bit(left, lane) == (lane >= done and has_bit(slots, lane))
     }

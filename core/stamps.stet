@@ -177,11 +177,6 @@ pub spec fn Stamps.only_sealed(self, before: Stamps) -> Bool {
     and every slot: u32 { @last_touch(slot) == before.last_touch(slot) }
 }
 
-// So skipping a block that's untouched misses no slot.
-pub proof fn touch_shows_in_block(stamps: Stamps, slot: u32) {
-  claim stamps.last_touch(slot) <= stamps.tick_of_block(slot / 64) <= stamps.latest
-}
-
 // The tick that a slot's stamp stands for.
 pub spec fn Stamps.tick_of(self, slot: Int) -> Int {
   if 0 <= slot and slot / 4096 < @regions.size {

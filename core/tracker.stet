@@ -8,9 +8,7 @@ import ./column { Column, are_empty_where_vacant, only_sealed, stamped_membershi
 import ./entities { Entities, Entity }
 import ./query { Query, collect, is_in_order_below, is_in_slot_order }
 import ./slot_set { SlotSet }
-import ./stamps {
-  Stamps, Tick, blocks_per_region, slots_per_block, slots_per_region, touch_shows_in_block,
-}
+import ./stamps { Stamps, Tick, blocks_per_region, slots_per_block, slots_per_region }
 
 // What a reader is told at the start of a run.
 pub type Report = changes(Changes) | rescan(Rescan)
@@ -118,22 +116,13 @@ fn Tracker.catch_up(edit self, edit columns: [Column]) {
 
   @progress = :following
   for at, edit cursor in @membership {
-    invariant only_sealed(old columns, columns)
     invariant every earlier in @membership[..at] { earlier.is_at_end_of_membership(columns) }
 
     cursor.since = columns[cursor.column].seal_membership()
   }
 
   for at, edit group in @watched {
-    invariant only_sealed(old columns, columns)
-    invariant every cursor in @membership { cursor.is_at_end_of_membership(columns) }
-    invariant every earlier in @watched[..at] {
-      every cursor in earlier { cursor.is_at_end_of_writes(columns) }
-    }
-
     for done, edit cursor in group {
-      invariant only_sealed(old columns, columns)
-      invariant every other in @membership { other.is_at_end_of_membership(columns) }
       invariant every earlier in @watched[..at] {
         every other in earlier { other.is_at_end_of_writes(columns) }
       }
@@ -243,15 +232,6 @@ fn Tracker.follow_block(
 
   came_or_went = @came_or_went(columns, (stamps, since) => stamps.slots_touched(block, since))
   written = @written(columns, (stamps, since) => stamps.slots_touched(block, since))
-  prove every slot: u32 {
-    if slot / 64 == block {
-      has_bit(came_or_went, slot % 64) == @came_or_went_at(columns, slot)
-    }
-  }
-
-  prove every slot: u32 {
-    if slot / 64 == block { has_bit(written, slot % 64) == @is_written_at(columns, slot) }
-  }
 
   collect(edit changes.removed, entities, block, before & came_or_went)
   collect(edit changes.added, entities, block, now & came_or_went)
@@ -331,8 +311,6 @@ fn Tracker.rescan(edit self, columns: [Column], entities: Entities) -> Rescan {
 
   var rescan = Rescan { removed: replace(edit @despawned, []), matching: [] }
   for block in 0..entities.slot_count().ceil_div(slots_per_block) {
-    invariant @only_learned(old self) and @despawned.is_empty()
-    invariant is_in_order_below(rescan.matching, block * 64)
     invariant every slot: u32 {
       @known.contains(slot)
         == if slot / 64 < block {

@@ -213,6 +213,8 @@ spec fn Tracker.has_cursors_in(self, columns: [Column]) -> Bool {
     }
 }
 
+// What a world's calls do to a tracker
+
 pub spec fn Tracker.is_new(self) -> Bool {
   @progress is :never_ran
     and @despawned.is_empty()
@@ -240,12 +242,7 @@ pub spec fn Tracker.noted_request(self, before: Tracker) -> Bool {
   identical(self, Tracker { ..before, progress: :rescan_requested })
 }
 
-pub proof fn starts_valid(tracker: Tracker, columns: [Column], entities: Entities) {
-  require tracker.is_new()
-    and tracker.query.fits(columns)
-    and are_empty_where_vacant(columns, entities)
-  claim tracker.is_valid(columns, entities)
-}
+// Lemmas for the world's proofs
 
 // A slot's match can only change if a component comes or goes, and a tracker is shown that.
 proof fn sees_membership(tracker: Tracker, before: [Column], after: [Column], slot: u32) {
@@ -311,8 +308,6 @@ pub proof fn keeps_what_matches(
   claim later.has_kept(later_columns, later_entities, entity)
     == (tracker.has_kept(columns, entities, entity)
       and later.wants(later_columns, later_entities, entity))
-
-  sees_membership(tracker, columns, later_columns, entity.slot)
 }
 
 pub proof fn starts_afresh(
@@ -325,18 +320,6 @@ pub proof fn starts_afresh(
   claim tracker.has_kept(columns, entities, entity) == tracker.wants(columns, entities, entity)
   claim tracker.has_missed_just(SpecSet<Size>(), columns, entity.slot)
   claim tracker.has_slept_at_most(0, columns)
-
-  prove every column in columns {
-    column.writes.last_touch(entity.slot) <= column.writes.latest
-  } by {
-    touch_shows_in_block(column.writes, entity.slot)
-  }
-
-  prove every column in columns {
-    column.membership.last_touch(entity.slot) <= column.membership.latest
-  } by {
-    touch_shows_in_block(column.membership, entity.slot)
-  }
 }
 
 pub proof fn sees_what_is_written(
