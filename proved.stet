@@ -110,12 +110,9 @@ fn Game.play(edit self, event: GameEvent) -> ProofOnly<Call> {
       @tables[at].set(edit @world, entity, value) catch _ { return proof_only(:other) }
       return proof_only(:write(@tables[at].id, entity))
     }
-    :change(at, entity, value) => if @tables[at].change(
-      edit @world,
-      entity,
-      (edit x) => x = value,
-    ) {
-      return proof_only(:write(@tables[at].id, entity))
+    :change(at, entity, value) => {
+      was_there = @tables[at].change(edit @world, entity, (edit x) => x = value)
+      if was_there { return proof_only(:write(@tables[at].id, entity)) }
     }
     :remove(at, entity) => if @tables[at].remove(edit @world, entity) is not none {
       return proof_only(:write(@tables[at].id, entity))
@@ -228,6 +225,7 @@ spec fn is_drawn(drawn: Int?, history: History, table: Table<Int>, entity: Entit
       or drawn == table.value_of(entity))
 }
 
+// Runs the renderer once.
 fn Game.redraw(
   edit self,
   edit drawn: Int?,

@@ -13,7 +13,7 @@ import ./core/pages { Pages }
 import ./core/query { Query, is_in_slot_order }
 import ./core/stamps
 import ./core/tracker {
-  Tracker, sees_what_is_written, starts_afresh, keeps_what_matches, stays_valid, survives_despawn,
+  Tracker, keeps_what_matches, sees_what_is_written, starts_afresh, stays_valid, survives_despawn,
 }
 
 // A reader is told to rescan once a table that it follows has ticked more often than this since its
@@ -78,17 +78,23 @@ pub type World {
   next_reader_id: Int,
 }
   claim @columns.size > alive_column and @ledgers.size == @columns.size
+
+  // A vacant slot is in no column, and one that's in use is in the first.
   claim are_empty_where_vacant(@columns, @entities)
   claim every slot: u32 {
     if @entities.is_in_use(slot) {
       @columns.size > alive_column and @columns[alive_column].has(slot)
     }
   }
+
+  // Freeing an orphan never takes a living entity's component.
   claim every at, ledger in @ledgers {
     every slot in ledger.orphans {
       alive_column < at < @columns.size and not @columns[at].has(slot)
     }
   }
+
+  // A new reader never takes another's place, and each agrees with the columns.
   claim every reader, _ in @trackers { reader.id < @next_reader_id }
   claim every _, tracker in @trackers { tracker.is_valid(@columns, @entities) }
 
@@ -280,7 +286,7 @@ pub type Table<T: Owned> {
 }
 
 pub fn Table.new(edit world: World) -> Table<T> uses Random {
-  claim world.is_unchanged(old world)
+  claim world.is_unchanged(old world) and result.id.column == old world.columns.size
   claim every entity: Entity { not world.has(result.id, entity) }
 
   ledger = Ledger.new(new_tag())
