@@ -258,7 +258,7 @@ fn World.column_of(self, id: TableId) -> Size {
   id.column
 }
 
-fn World.write(edit self, id: TableId, entity: Entity) {
+inline fn World.write(edit self, id: TableId, entity: Entity) {
   proved require @is_alive(entity)
   proved require id.column < @ledgers.size and not @ledgers[id.column].orphans.has(entity.slot)
   claim @wrote(old self, id, entity) and @has(id, entity)
