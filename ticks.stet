@@ -162,9 +162,18 @@ pub fn World.despawn(edit self, entity: Entity) -> ignorable Bool {
     }
   }
 
-  for _, edit tracker in @trackers { tracker.note_despawn(entity) }
+  note_despawn(edit @trackers, entity)
   proof all_survive_despawn(old self, @trackers, @columns, @entities, entity)
   true
+}
+
+fn note_despawn(edit trackers: Map<Reader, Tracker>, entity: Entity) {
+  claim every reader: Reader { trackers.has(reader) == (old trackers).has(reader) }
+  claim every reader, tracker in trackers {
+    (old trackers).get(reader) is some(before) and tracker.noted_despawn(before, entity)
+  }
+
+  for _, edit tracker in trackers { tracker.note_despawn(entity) }
 }
 
 pub fn World.is_alive(self, entity: Entity) -> Bool { @entities.is_alive(entity) }

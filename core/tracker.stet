@@ -281,21 +281,23 @@ fn Tracker.written(self, columns: [Column], touched: fn(Stamps, Tick) -> u64) ->
       }
     }
 
-    var in_any: u64 = 0
-    for done, cursor in group {
-      invariant every k in 0..64 {
-        has_bit(in_any, k) == any earlier in group[..done] {
-          has_bit(touched(columns[earlier.column].writes, earlier.since), k)
-        }
-      }
-
-      in_any |= touched(columns[cursor.column].writes, cursor.since)
-    }
-
-    in_all &= in_any
+    in_all &= written_in_any(group, columns, touched)
   }
 
   in_all
+}
+
+fn written_in_any(group: [Cursor], columns: [Column], touched: fn(Stamps, Tick) -> u64) -> u64 {
+  proved require every cursor in group { cursor.column < columns.size }
+  claim every k in 0..64 {
+    has_bit(result, k) == any cursor in group {
+      has_bit(touched(columns[cursor.column].writes, cursor.since), k)
+    }
+  }
+
+  var mask: u64 = 0
+  for cursor in group { mask |= touched(columns[cursor.column].writes, cursor.since) }
+  mask
 }
 
 // Looks at every block, and at no stamps.
