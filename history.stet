@@ -119,7 +119,6 @@ internal proof fn history_is_kept(
     entity,
   )
 
-  unfold before.recalls(history, reader, conditions, entity)
   (earlier, tracker) = (before.trackers[reader], after.trackers[reader])
   matches_as_asked(after, tracker.query, conditions)
   if call is :read(runner) and runner == reader {
