@@ -66,6 +66,41 @@ test "two copies that went different ways can't swap tables, even after as many 
   expect_refused(scene.positions, snapshot.world, gull)
 }
 
+test "two copies can't swap tables after one set a component that the other removed" {
+  var scene = Scene.new()
+  gull = scene.spawn()
+  var snapshot = copy scene
+  scene.move(gull)
+  _ = snapshot.positions.remove(edit snapshot.world, gull)
+  expect_refused(snapshot.positions, scene.world, gull)
+}
+
+test "two copies can't swap tables after they set different entities in the same slot" {
+  var scene = Scene.new()
+  gull = scene.world.spawn()
+  var snapshot = copy scene
+  scene.move(gull)
+  snapshot.world.despawn(gull)
+  tern = snapshot.world.spawn()
+  snapshot.move(tern)
+  expect tern.slot == gull.slot
+  expect_refused(scene.positions, snapshot.world, tern)
+}
+
+test "two copies can't swap tables after they always moved opposite entities" {
+  var scene = Scene.new()
+  (gull, tern) = (scene.spawn(), scene.spawn())
+  var snapshot = copy scene
+  for turn in 0..1024 {
+    // This is the Thue-Morse sequence, in which two players take turns fairly.
+    is_gulls_turn = turn.count_ones() % 2 == 0
+    scene.move(if is_gulls_turn { gull } else { tern })
+    snapshot.move(if is_gulls_turn { tern } else { gull })
+  }
+
+  expect_refused(scene.positions, snapshot.world, gull)
+}
+
 test "a query can't name another world's table" {
   scene = Scene.new()
   other = if each(true, false) { Scene.new().world } else { World.new() }
