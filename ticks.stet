@@ -8,7 +8,7 @@ import ./core/column {
   Column, are_empty_where_vacant, is_stamped_if, stamped_membership, ticked_at_most,
 }
 import ./core/entities { Entities }
-import ./core/ledger { Fingerprint, Ledger, Tag, new_tag }
+import ./core/ledger { Edit, Fingerprint, Ledger, Tag, new_tag }
 import ./core/pages { Pages }
 import ./core/query { Query, is_in_slot_order }
 import ./core/stamps
@@ -344,7 +344,7 @@ pub inline fn Table.change<T: Owned, E>(
 
   if not @has(world, entity) { return false }
   world.write(@id, entity)
-  @note_edit(edit world, entity.slot)
+  @note_edit(edit world, :wrote(entity))
   update(edit @stored(entity))
   true
 }
@@ -368,7 +368,7 @@ pub fn Table.set(edit self, edit world: World, entity: Entity, take component: T
   @drop_despawned(edit world)
   @components.put(entity.slot, component)
   world.write(@id, entity)
-  @note_edit(edit world, entity.slot)
+  @note_edit(edit world, :wrote(entity))
 }
 
 // Takes a component away from an entity, and returns it.
@@ -386,7 +386,7 @@ pub fn Table.remove(edit self, edit world: World, entity: Entity) -> T? {
 
   @check_world(world)
   if not world.is_alive(entity) or not world.remove(@id, entity) { return none }
-  @note_edit(edit world, entity.slot)
+  @note_edit(edit world, :emptied(entity.slot))
   some(@components.remove(entity.slot) else panic(out_of_step))
 }
 
@@ -400,7 +400,7 @@ pub fn Table.drop_despawned(edit self, edit world: World) {
   @check_world(world)
   while world.ledgers[@id.column].orphans.pop() is some(slot) {
     _ = @components.remove(slot)
-    @note_edit(edit world, slot)
+    @note_edit(edit world, :emptied(slot))
   }
 }
 
@@ -409,8 +409,8 @@ fn Table.check_world(self, world: World) {
   if world.ledgers.get(@id.column)?.fingerprint != @fingerprint { panic(out_of_step) }
 }
 
-fn Table.note_edit(edit self, edit world: World, slot: u32) {
-  @fingerprint = world.ledgers[@id.column].note_edit(slot)
+fn Table.note_edit(edit self, edit world: World, made: Edit) {
+  @fingerprint = world.ledgers[@id.column].note_edit(made)
 }
 
 // Returns a component that the world says is there.
