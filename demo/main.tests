@@ -27,3 +27,31 @@ test "the chart and the log each hear of every change once" {
     "  log: Hawk is found at 15,2",
   ]
 }
+
+// Has a watcher take a report and do nothing with it, and then recover as README.md says to.
+fn Watcher.fail_run(self, edit harbor: Harbor) {
+  _ = harbor.world.read(@reader)
+  harbor.world.request_rescan(@reader)
+}
+
+test "a ship that sank leaves the chart, even if the run that heard of it failed"
+    with Console = FakeStdout.new() {
+  var harbor = Harbor.new()
+  var chart = Watcher.new("chart", edit harbor)
+  gull = harbor.launch("Gull", 1)
+  chart.run(edit harbor)
+  harbor.world.despawn(gull)
+  chart.fail_run(edit harbor)
+  chart.run(edit harbor)
+  expect chart.shown.is_empty()
+}
+
+test "the chart gets over a ship that only a failed run heard of" with Console = FakeStdout.new() {
+  var harbor = Harbor.new()
+  var chart = Watcher.new("chart", edit harbor)
+  gull = harbor.launch("Gull", 1)
+  chart.fail_run(edit harbor)
+  harbor.world.despawn(gull)
+  chart.run(edit harbor)
+  expect chart.shown.is_empty()
+}
