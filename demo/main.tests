@@ -55,3 +55,35 @@ test "the chart gets over a ship that only a failed run heard of" with Console =
   chart.run(edit harbor)
   expect chart.shown.is_empty()
 }
+
+type Pick = Int where 0 <= it < 3
+type Step = launch | sink(Pick) | sail | run | fail_run | save | restore
+
+test "after each run the chart shows just the ships there are, whatever went wrong before" (
+  steps: List<Step>,
+) with Console = FakeStdout.new() {
+  var harbor = Harbor.new()
+  var chart = Watcher.new("chart", edit harbor), saved = copy harbor
+  for at, step in steps + [:run] {
+    ships = harbor.world.matching([])
+    match step {
+      :launch => {
+        ship = harbor.launch("ship {at}", at)
+        harbor.speeds.set(edit harbor.world, ship, 1)
+      }
+      :sink(pick) => if ships.get(pick) is some(ship) { harbor.world.despawn(ship) }
+      :sail => harbor.sail()
+      :run => {
+        chart.run(edit harbor)
+        expect chart.shown.size == ships.size
+        expect ships.all(ship => chart.shown.get(ship) == harbor.names.get(harbor.world, ship))
+      }
+      :fail_run => chart.fail_run(edit harbor)
+      :save => saved = copy harbor
+      :restore => {
+        harbor = copy saved
+        harbor.world.request_rescan(chart.reader)
+      }
+    }
+  }
+}
