@@ -8,6 +8,9 @@
   It does, as added. Otherwise a move that was made before the shape arrived would be lost for good.
 - **Does a routine see its own edits?** It does, on its next run, since a reader never misses a
   change and the package doesn't know who made one.
+- **Has a reader "seen" a removal once `read` has returned it, even if the routine then fails?** It
+  has, and a rescan doesn't repeat it, so such a routine rebuilds from `matching`. The alternative
+  is a call that acknowledges each report, which every routine would have to make.
 - **May the package ask its users for a grant?** It asks for `Random`. Two worlds that were built in
   the same way are otherwise equal values, and couldn't refuse each other's tables and readers.
 

@@ -32,7 +32,8 @@ pub type Report = tracker.Report
 // The entities that were `removed`, `added` and `changed`. Handle them in that order.
 pub type Changes = tracker.Changes
 
-// The entities that were `removed`, and all that are `matching` now, which may have changed.
+// The entities that were `removed` since the last report, and all that are `matching` now, which
+// may have changed.
 pub type Rescan = tracker.Rescan
 
 // Names a routine that was registered with a world.
@@ -224,8 +225,9 @@ pub fn World.read(edit self, reader: Reader) -> Report fails Unregistered {
   report
 }
 
-// Makes a reader's next report a rescan, for a routine that has lost what it knew, or to test how a
-// routine handles one.
+// Makes a reader's next report a rescan, for a routine that has lost track, or to test how a
+// routine handles one. A removal is only ever reported once, so a routine that didn't finish its
+// last report has to drop whatever isn't in the rescan's `matching`, and can't go by its `removed`.
 pub fn World.request_rescan(edit self, reader: Reader) fails Unregistered {
   claim @follows(old self, :request_rescan(reader)) and @has_same_contents(old self)
   claim fails == not (old @trackers).has(reader)

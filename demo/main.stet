@@ -44,7 +44,8 @@ fn Watcher.run(edit self, edit harbor: Harbor) {
       for ship in changes.changed { @show(harbor, ship, "moves to") }
     }
     :rescan(rescan) => {
-      for ship in rescan.removed { @forget(ship) }
+      // `rescan.removed` wouldn't be enough after a run that failed, or a restored snapshot.
+      for ship in Set.of(@shown.keys()).difference(Set.of(rescan.matching)) { @forget(ship) }
       for ship in rescan.matching { @show(harbor, ship, "is found at") }
     }
   }
