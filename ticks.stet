@@ -219,6 +219,11 @@ pub fn World.read(edit self, reader: Reader) -> Report fails Unregistered {
   claim fails == not (old @trackers).has(reader)
   claim if succeeds { @gave(result, reader, old self) }
 
+  // A run doesn't bring a rescan any closer for the readers of other tables.
+  claim if (old @trackers).get(reader) is some(runner) {
+    runner.query.ticked_no_others(old @columns, @columns)
+  }
+
   edit tracker = @trackers.get(reader) else fail Unregistered {}
   report = tracker.read(edit @columns, @entities)
   proof all_stay_valid(old self, @columns, @entities)

@@ -38,12 +38,14 @@ pub fn Column.remove(edit self, slot: u32) -> Bool {
 
 pub fn Column.seal_writes(edit self) -> Tick {
   claim result == @writes.latest and @writes.is_sealed and @only_sealed(old self)
+  claim identical(@membership, old @membership)
 
   @writes.seal()
 }
 
 pub fn Column.seal_membership(edit self) -> Tick {
   claim result == @membership.latest and @membership.is_sealed and @only_sealed(old self)
+  claim identical(@writes, old @writes)
 
   @membership.seal()
 }

@@ -104,6 +104,16 @@ pub spec fn Query.is_met_by(self, written: SpecSet<Size>) -> Bool {
   }
 }
 
+// Of all the stamps, only those that it follows have moved on to another tick.
+pub spec fn Query.ticked_no_others(self, before: [Column], after: [Column]) -> Bool {
+  after.size == before.size and every at in 0..before.size {
+    ((@present + @absent).has(at)
+        or after[at].membership.next_tick() == before[at].membership.next_tick())
+      and ((any group in @watched { group.has(at) })
+        or after[at].writes.next_tick() == before[at].writes.next_tick())
+  }
+}
+
 // Whether all the columns that it names are there.
 pub spec fn Query.fits(self, columns: [Column]) -> Bool {
   (every column in @present + @absent { column < columns.size }) and every group in @watched {

@@ -80,6 +80,7 @@ pub fn Tracker.read(edit self, edit columns: [Column], entities: Entities) -> Re
   claim (old self).is_due(result, old columns, entities)
   claim @is_valid(columns, entities) and @has_just_run(columns, entities)
   claim @query == old @query and only_sealed(old columns, columns)
+  claim @query.ticked_no_others(old columns, columns)
 
   // Apart from a first run or a rescan, it looks only inside blocks that were touched.
   claim before Query.slots_matching(_, _, block) { (old self).may_look_in(block, old columns) }
@@ -107,6 +108,7 @@ fn Tracker.has_overslept(self, columns: [Column]) -> Bool {
 
 fn Tracker.catch_up(edit self, edit columns: [Column]) {
   claim @is_up_to_date(columns) and only_sealed(old columns, columns)
+  claim @query.ticked_no_others(old columns, columns)
   claim identical(self, Tracker {
     ..old self,
     progress: :following,
@@ -117,6 +119,7 @@ fn Tracker.catch_up(edit self, edit columns: [Column]) {
   @progress = :following
   for at, edit cursor in @membership {
     invariant every earlier in @membership[..at] { earlier.is_at_end_of_membership(columns) }
+    invariant @query.ticked_no_others(old columns, columns)
 
     cursor.since = columns[cursor.column].seal_membership()
   }
@@ -128,6 +131,7 @@ fn Tracker.catch_up(edit self, edit columns: [Column]) {
       }
 
       invariant every earlier in group[..done] { earlier.is_at_end_of_writes(columns) }
+      invariant @query.ticked_no_others(old columns, columns)
 
       cursor.since = columns[cursor.column].seal_writes()
     }

@@ -61,6 +61,21 @@ test "runs without edits, and edits without runs, don't age a reader" {
   expect scene.changes(sleeper) == Changes { changed: [gull] }
 }
 
+test "the runs of a reader that doesn't follow a table don't make it tick" {
+  var scene = Scene.new()
+  gull = scene.spawn()
+  sleeper = scene.world.register([:changed(scene.shapes.id)])
+  busy = scene.world.register([:changed(scene.positions.id)])
+  expect scene.changes(sleeper) == scene.changes(busy)
+  for _ in 0..70_000 {
+    scene.remove_shape(gull)
+    scene.reshape(gull)
+    _ = scene.changes(busy)
+  }
+
+  expect scene.changes(sleeper) == Changes { removed: [gull], added: [gull] }
+}
+
 // Has a reader sleep while `stir` is called before each of another's runs, and returns its report.
 fn sleep_through(
   edit scene: Scene,
