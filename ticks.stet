@@ -285,7 +285,7 @@ inline fn World.write(edit self, id: TableId, entity: Entity) {
 
 // Returns false if the entity has no such component.
 fn World.remove(edit self, id: TableId, entity: Entity) -> Bool {
-  proved require @is_alive(entity)
+  proved require @is_alive(entity) and id.column < @columns.size
   claim result == (old self).has(id, entity) and not @has(id, entity)
   claim if result { @wrote(old self, id, entity) } else { @is_unchanged(old self) }
 
@@ -417,6 +417,8 @@ fn Table.check_world(self, world: World) {
 }
 
 fn Table.note_edit(edit self, edit world: World, made: Edit) {
+  proved require @id.column < world.ledgers.size
+
   @fingerprint = world.ledgers[@id.column].note_edit(made)
 }
 

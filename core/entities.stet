@@ -23,6 +23,7 @@ Full is Shown {
 // A slot's generation is even while it's in use, and odd while it's vacant. So even an entity from
 // a copy of the world can't pass for alive in a vacant slot.
 pub type Entities { generations: List<u32> = [], vacant: List<u32> = [] }
+  claim @generations.size <= 1 << 32
   claim every slot in @vacant {
     slot < @generations.size and @generations[slot] % 2 == 1 and @generations[slot] != retired
   }
@@ -95,6 +96,8 @@ pub fn Entities.slot_count(self) -> Size { @generations.size }
 
 // Returns the entity in a slot, which the caller knows to be in use.
 pub fn Entities.in_slot(self, slot: u32) -> Entity {
+  proved require @is_in_use(slot)
+
   Entity { slot, generation: @generations[slot] }
 }
 

@@ -10,7 +10,8 @@ pub fn Pages.new() -> Pages<T> { Pages { pages: [] } }
 
 pub fn Pages.get(self, slot: u32) -> edit T? {
   edit page = try @pages.get(Int(slot) / page_size)
-  if page.is_empty() { none } else { try page[Int(slot) % page_size] }
+  edit cell = try page.get(Int(slot) % page_size)  // A page that isn't allocated is empty.
+  try cell
 }
 
 pub fn Pages.put(edit self, slot: u32, take value: T) {

@@ -1,6 +1,6 @@
 // Says which entities a routine cares about, and works that out for 64 slots at a time.
 import masks
-import ./column { Column }
+import ./column { Column, are_empty_where_vacant }
 import ./entities { Entities, Entity }
 import ./stamps { slots_per_block }
 
@@ -16,6 +16,7 @@ pub data Query {
 // Returns the slots of a block that have all the components that they should, and none that they
 // shouldn't.
 pub fn Query.slots_matching(self, columns: [Column], block: Size) -> u64 {
+  proved require @fits(columns)
   claim every slot: u32 {
     if slot / 64 == block { has_bit(result, slot % 64) == @matches(columns, slot) }
   }
@@ -38,6 +39,7 @@ pub fn Query.slots_matching(self, columns: [Column], block: Size) -> u64 {
 }
 
 pub fn Query.matching(self, columns: [Column], entities: Entities) -> List<Entity> {
+  proved require @fits(columns) and are_empty_where_vacant(columns, entities)
   claim every entity: Entity {
     result.has(entity) == (entities.is_alive(entity) and @matches(columns, entity.slot))
   }
@@ -61,6 +63,10 @@ pub fn Query.matching(self, columns: [Column], entities: Entities) -> List<Entit
 
 // Appends the entities that are in these slots of a block.
 pub fn collect(edit found: List<Entity>, entities: Entities, block: Size, slots: u64) {
+  proved require block < 1 << 26 and every slot: u32 {
+    if slot / 64 == block and has_bit(slots, slot % 64) { entities.is_in_use(slot) }
+  }
+
   claim every entity: Entity {
     found.has(entity) == ((old found).has(entity) or is_among(entity, entities, block, slots))
   }

@@ -17,7 +17,7 @@ const stamp_span = 65_535
 pub const max_lookback = 60_000
 
 // Tick 0 is the time before anything was touched.
-pub type Tick = Int where it >= 0
+pub type Tick = Size
 
 // A stamp stands for the first tick from the floor on that has those low bits. A slot that was last
 // touched before the floor is stamped with the floor.

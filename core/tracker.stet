@@ -107,6 +107,7 @@ fn Tracker.has_overslept(self, columns: [Column]) -> Bool {
 }
 
 fn Tracker.catch_up(edit self, edit columns: [Column]) {
+  proved require @has_cursors_in(columns)
   claim @is_up_to_date(columns) and only_sealed(old columns, columns)
   claim @query.ticked_no_others(old columns, columns)
   claim identical(self, Tracker {
@@ -201,6 +202,12 @@ fn Tracker.follow_block(
 ) {
   proved require @has_cursors_in(columns)
   proved require not @is_too_old(columns)
+  proved require block < 1 << 26 and every slot: u32 {
+    if slot / 64 == block and (@known.contains(slot) or @query.matches(columns, slot)) {
+      entities.is_in_use(slot)
+    }
+  }
+
   claim @only_learned(old self) and @despawned == old @despawned
   claim every slot: u32 {
     @known.contains(slot)
