@@ -72,6 +72,9 @@ pub fn collect(edit found: List<Entity>, entities: Entities, block: Size, slots:
   }
 
   claim if is_in_order_below(old found, block * 64) { is_in_order_below(found, block * 64 + 64) }
+  claim if has_no_repeats(old found) and has_none_in_block(old found, entities, block) {
+    has_no_repeats(found)
+  }
 
   var left = slots
   spec var done = 0
@@ -88,6 +91,10 @@ pub fn collect(edit found: List<Entity>, entities: Entities, block: Size, slots:
 
     invariant if is_in_order_below(old found, block * 64) {
       is_in_order_below(found, block * 64 + done)
+    }
+
+    invariant if has_no_repeats(old found) and has_none_in_block(old found, entities, block) {
+      has_no_repeats(found)
     }
 
     decreases left
@@ -137,6 +144,16 @@ spec fn has_none(columns: [Column], picked: [Size], slot: u32) -> Bool {
 
 spec fn is_among(entity: Entity, entities: Entities, block: Int, slots: u64) -> Bool {
   entities.is_alive(entity) and entity.slot / 64 == block and has_bit(slots, entity.slot % 64)
+}
+
+pub spec fn has_none_in_block(list: [Entity], entities: Entities, block: Int) -> Bool {
+  every entity in list { entity.slot / 64 != block or not entities.is_alive(entity) }
+}
+
+pub spec fn has_no_repeats(list: [Entity]) -> Bool {
+  every j in 0..list.size {
+    every i in 0..j { list[i] != list[j] }
+  }
 }
 
 // So no entity is in the list twice.

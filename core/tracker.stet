@@ -6,7 +6,9 @@ part tracker_spec
 import masks
 import ./column { Column, are_empty_where_vacant, only_sealed, stamped_membership }
 import ./entities { Entities, Entity }
-import ./query { Query, collect, is_in_order_below, is_in_slot_order }
+import ./query {
+  Query, collect, has_no_repeats, has_none_in_block, is_in_order_below, is_in_slot_order,
+}
 import ./slot_set { SlotSet }
 import ./stamps { Stamps, Tick, blocks_per_region, slots_per_block, slots_per_region }
 
@@ -145,6 +147,7 @@ fn Tracker.follow(edit self, columns: [Column], entities: Entities) -> Changes {
   proved require not @is_too_old(columns)
   claim every entity: Entity { (old self).is_right_about(result, entity, columns, entities) }
   claim is_in_slot_order(result.added) and is_in_slot_order(result.changed)
+  claim has_no_repeats(result.removed)
   claim @only_learned(old self) and @despawned.is_empty()
   claim every slot: u32 { @known.contains(slot) == @query.matches(columns, slot) }
 
@@ -167,6 +170,9 @@ fn Tracker.follow(edit self, columns: [Column], entities: Entities) -> Changes {
 
       block = region * blocks_per_region + masks.first_set_bit(blocks)
       prove @has_followed(start, changes, columns, entities, block)
+
+      // What's been removed so far was either despawned, or in an earlier block.
+      prove has_none_in_block(changes.removed, entities, block)
       @follow_block(columns, entities, block, edit changes)
       spec done = masks.first_set_bit(blocks) + 1
       blocks = masks.clear_first_set_bit(blocks)
@@ -236,6 +242,10 @@ fn Tracker.follow_block(
   }
 
   claim if is_ordered_below(old changes, block * 64) { is_ordered_below(changes, block * 64 + 64) }
+  claim if has_no_repeats(old changes.removed)
+      and has_none_in_block(old changes.removed, entities, block) {
+    has_no_repeats(changes.removed)
+  }
 
   before = @known.block(block)
   now = @query.slots_matching(columns, block)
@@ -318,7 +328,7 @@ fn Tracker.rescan(edit self, columns: [Column], entities: Entities) -> Rescan {
     (old self).is_right_to_rescan(result, entity, columns, entities)
   }
 
-  claim is_in_slot_order(result.matching)
+  claim is_in_slot_order(result.matching) and has_no_repeats(result.removed)
   claim @only_learned(old self) and @despawned.is_empty()
   claim every slot: u32 { @known.contains(slot) == @query.matches(columns, slot) }
 
@@ -341,6 +351,8 @@ fn Tracker.rescan(edit self, columns: [Column], entities: Entities) -> Rescan {
           and not rescan.matching.has(entity)
       }
     }
+
+    invariant has_no_repeats(rescan.removed)
 
     now = @query.slots_matching(columns, block)
     collect(edit rescan.removed, entities, block, @known.block(block) & ~now)

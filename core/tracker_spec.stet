@@ -125,10 +125,12 @@ pub spec fn Tracker.is_due(self, report: Report, columns: [Column], entities: En
     @progress is :rescan_requested or (@progress is :following and @is_too_old(columns))
   match report {
     :changes(changes) => not needs_rescan
+      and has_no_repeats(changes.removed)
       and is_in_slot_order(changes.added)
       and is_in_slot_order(changes.changed)
       and every entity: Entity { @is_right_about(changes, entity, columns, entities) }
     :rescan(rescan) => needs_rescan
+      and has_no_repeats(rescan.removed)
       and is_in_slot_order(rescan.matching)
       and every entity: Entity { @is_right_to_rescan(rescan, entity, columns, entities) }
   }
@@ -183,6 +185,7 @@ spec fn Tracker.is_touched(self, block: Int, columns: [Column]) -> Bool {
 
 pub spec fn Tracker.is_valid(self, columns: [Column], entities: Entities) -> Bool {
   @has_cursors_in(columns)
+    and has_no_repeats(@despawned)
     and (every entity in @despawned {
       entities.has_reached(entity) and not entities.is_alive(entity)
     })
@@ -351,6 +354,7 @@ spec fn Tracker.has_followed(
   @only_learned(start)
     and @despawned.is_empty()
     and is_ordered_below(changes, block * 64)
+    and has_no_repeats(changes.removed)
     and (every slot: u32 {
       @known.contains(slot)
         == if slot / 64 < block {
