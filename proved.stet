@@ -72,6 +72,25 @@ pub fn despawn_then_spawn(edit entities: Entities, gone: Entity, events: [LifeEv
   entities.spawn()
 }
 
+// Swaps a component for another by `change`, and returns what the closure was given.
+pub fn swap_by_change(
+  edit world: World,
+  edit table: Table<Int>,
+  entity: Entity,
+  next: Int,
+) -> Int? {
+  // The closure is given that entity's own component, and what it leaves there is kept.
+  claim if (old world).has(table.id, entity) {
+    result is not none and result == (old table).value_of(entity) and table.value_of(entity) == next
+  } else {
+    result is none
+  }
+
+  var given: Int? = none
+  table.change(edit world, entity, (edit component) => given = replace(edit component, next))
+  given
+}
+
 pub data Game { world: World, tables: List<Table<Int>> }
 
 // Every call that can change a world or a table. A Size is the position of a table.

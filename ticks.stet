@@ -114,6 +114,7 @@ pub fn World.new() -> World {
 // Makes an entity that has no components.
 pub fn World.spawn(edit self) -> Entity fails Full {
   claim @follows(old self, :other)
+  claim succeeds or @entities.slot_count() == 1 << 32
   claim if succeeds { @is_alive(result) and not (old self).has_spawned(result) }
   claim if succeeds {
     every other: Entity {
