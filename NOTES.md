@@ -13,6 +13,14 @@
   is a call that acknowledges each report, which every routine would have to make.
 - **May the package ask its users for a grant?** It asks for `Random`. Two worlds that were built in
   the same way are otherwise equal values, and couldn't refuse each other's tables and readers.
+- **Must a table be refused if it's from a copy of the world that made the same edits with other
+  values?** It isn't, so a rollback that keeps the wrong copy of a table can change components with
+  no reader hearing of it. Both ways to catch that would refuse correct programs. A random number
+  for each edit makes edits about five times as slow, and a stored function couldn't make one. A
+  `unique` table would need a call of its own for snapshots, and a web page couldn't keep one.
+- **Must an entity from another world be refused?** It isn't, so `despawn` or `set` acts on
+  whichever entity has the same slot and generation. A tag in each entity would catch that, but
+  would double its size, and that of every report.
 
 ## Rules that must always hold
 1. A reader never misses a change, even when the counter wraps. If it has slept too long for the
