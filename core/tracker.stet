@@ -121,6 +121,7 @@ fn Tracker.catch_up(edit self, edit columns: [Column]) {
 
   @progress = :following
   for at, edit cursor in @membership {
+    // Sealing another column leaves the cursors that are done at their ends, here and below.
     invariant every earlier in @membership[..at] { earlier.is_at_end_of_membership(columns) }
     invariant @query.ticked_no_others(old columns, columns)
 
