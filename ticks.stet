@@ -4,6 +4,7 @@ pub module
 
 part history, ticks_spec
 
+import ./core/backlog { no_limit }
 import ./core/column {
   Column, are_empty_where_vacant, is_stamped_if, stamped_membership, ticked_at_most,
 }
@@ -35,6 +36,12 @@ pub type Changes = tracker.Changes
 // The entities that were `removed` since the last report, and all that are `matching` now, which
 // may have changed.
 pub type Rescan = tracker.Rescan
+
+// The most entries that a run may be given, which is any Int from 0 up.
+pub type Limit = backlog.Limit
+
+// A limited run's `report`, and how many entries are still `owed`.
+pub type LimitedReport = tracker.LimitedReport
 
 // Names a routine that was registered with a world.
 pub type Reader { id: Int, tag: Tag }
@@ -213,8 +220,9 @@ pub fn World.unregister(edit self, reader: Reader) -> ignorable Bool {
   @trackers.swap_remove(reader) is not none
 }
 
-// Starts a reader's run, and returns what has happened since its last one. The routine is free to
-// change the world as it goes through the report, and hears of those changes on its next run.
+// Starts a reader's run, and returns what has happened since its last one, along with all that it's
+// still owed. The routine is free to change the world as it goes through the report, and hears of
+// those changes on its next run.
 pub fn World.read(edit self, reader: Reader) -> Report fails Unregistered {
   claim @follows(old self, :read(reader)) and @has_same_contents(old self)
   claim fails == not (old @trackers).has(reader)
@@ -225,10 +233,19 @@ pub fn World.read(edit self, reader: Reader) -> Report fails Unregistered {
     runner.query.ticked_no_others(old @columns, @columns)
   }
 
+  limited = @read_at_most(reader, no_limit)
+  take limited.report
+}
+
+// As `read`, but gives at most `limit` entries in `removed`, `added` and `changed` together, and
+// owes the rest to later runs. Removals go first, and then what has waited longest. A rescan
+// ignores the limit, and leaves nothing owed.
+pub fn World.read_at_most(edit self, reader: Reader, limit: Limit) -> LimitedReport
+    fails Unregistered {
   edit tracker = @trackers.get(reader) else fail Unregistered {}
-  report = tracker.read(edit @columns, @entities)
+  limited = tracker.read(edit @columns, @entities, limit)
   proof all_stay_valid(old self, @columns, @entities)
-  report
+  limited
 }
 
 // Makes a reader's next report a rescan, for a routine that has lost track, or to test how a

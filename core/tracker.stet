@@ -1,9 +1,10 @@
-// All that's kept for one reader: how far it has read, and which entities it was given. A run
-// changes nothing that another reader's report depends on.
+// All that's kept for one reader: how far it has read, what it has found, and what it's still
+// owed. A run changes nothing that another reader's report depends on.
 
 part tracker_spec
 
 import masks
+import ./backlog { Backlog, Limit }
 import ./column { Column, are_empty_where_vacant, only_sealed, stamped_membership }
 import ./entities { Entities, Entity }
 import ./query {
@@ -14,6 +15,12 @@ import ./stamps { Stamps, Tick, blocks_per_region, slots_per_block, slots_per_re
 
 // What a reader is told at the start of a run.
 pub type Report = changes(Changes) | rescan(Rescan)
+
+// What a limited run is told.
+pub data LimitedReport {
+  report: Report,
+  owed: Int,  // How many entries are left for later runs.
+}
 
 // The difference since the reader's last run. Handle `removed` first, since an entity that stopped
 // matching and then matched again is both removed and added.
@@ -45,6 +52,7 @@ pub type Tracker {
   // to `despawned`, since its slot may be reused. So a reader's sleep costs no more than that.
   known: SlotSet,
   despawned: List<Entity>,
+  backlog: Backlog,
 }
   claim @membership.map(cursor => cursor.column) == @query.present + @query.absent
   claim @watched.size == @query.watched.size
@@ -61,6 +69,7 @@ pub fn Tracker.new(take query: Query) -> Tracker {
     watched: query.watched.map(group => group.map(column => Cursor { column })),
     known: SlotSet.new(),
     despawned: [],
+    backlog: Backlog.new(),
     query,
   }
 }
@@ -77,7 +86,28 @@ pub fn Tracker.request_rescan(edit self) {
   @progress = :rescan_requested
 }
 
-pub fn Tracker.read(edit self, edit columns: [Column], entities: Entities) -> Report {
+pub fn Tracker.read(
+  edit self,
+  edit columns: [Column],
+  entities: Entities,
+  limit: Limit,
+) -> LimitedReport {
+  proved require @is_valid(columns, entities)
+
+  found = @find(edit columns, entities)
+  report: Report = match take found {
+    :changes(changes) => :changes(@backlog.pass(changes, limit))
+    :rescan(Rescan { removed: stopped, matching }) => {
+      removed = @backlog.settle(stopped, entity => @query.is_matching(columns, entities, entity))
+      :rescan(Rescan { removed, matching })
+    }
+  }
+
+  LimitedReport { report, owed: @backlog.size() }
+}
+
+// Returns all that has happened since the last run, whatever is still owed from before that.
+fn Tracker.find(edit self, edit columns: [Column], entities: Entities) -> Report {
   proved require @is_valid(columns, entities)
   claim (old self).is_due(result, old columns, entities)
   claim @is_valid(columns, entities) and @has_just_run(columns, entities)

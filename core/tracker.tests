@@ -1,3 +1,5 @@
+import ./backlog { no_limit }
+
 // Three regions, in which every entity has a component in each of three columns.
 fn full_world() -> (Entities, List<Column>) {
   var entities = Entities.new(), columns = List.filled(3, Column.new())
@@ -13,7 +15,7 @@ test "a run visits only the blocks in which something that it asks about happene
   (entities, full_columns) = full_world()
   var columns = full_columns
   var tracker = Tracker.new(Query { present: [0, 1, 2], absent: [], watched: [[0], [1]] })
-  _ = tracker.read(edit columns, entities)
+  _ = tracker.read(edit columns, entities, no_limit)
   expect [0, 1, 2].all(region => tracker.blocks_to_visit(columns, region) == 0)
 
   columns[0].write(3 * 64)  // Both watched columns are written in block 3.
@@ -28,13 +30,13 @@ test "a run doesn't look inside a block that nothing has touched" {
   (entities, full_columns) = full_world()
   var columns = full_columns
   var tracker = Tracker.new(Query { present: [0], absent: [], watched: [[0]] })
-  _ = tracker.read(edit columns, entities)
+  _ = tracker.read(edit columns, entities, no_limit)
 
   // Looking inside a block brings what's known of it up to date, so forgetting it all shows where
   // the next run looks.
   tracker.known = SlotSet.new()
   for block in [3, 63, 130] { columns[0].write(u32(block * 64)) }
-  _ = tracker.read(edit columns, entities)
+  _ = tracker.read(edit columns, entities, no_limit)
   for block in 0..3 * 64 {
     expect (tracker.known.block(block) != 0) == [3, 63, 130].has(block)
   }
@@ -46,12 +48,12 @@ test "a sleeping reader holds only the removals that it needs, and lets go once 
   for round in 0..100 {
     entity = entities.spawn()
     columns[0].write(entity.slot)
-    if round == 0 { _ = tracker.read(edit columns, entities) }
+    if round == 0 { _ = tracker.read(edit columns, entities, no_limit) }
     expect entities.despawn(entity) and columns[0].remove(entity.slot)
     tracker.note_despawn(entity)
   }
 
   expect tracker.despawned.size == 1
-  _ = tracker.read(edit columns, entities)
+  _ = tracker.read(edit columns, entities, no_limit)
   expect tracker.despawned.is_empty()
 }

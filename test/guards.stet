@@ -15,6 +15,7 @@ fn main() {
   xs.set(edit world, ship, 1)
   xs.change(edit world, ship, (edit x) => x = 2)
   _ = (xs.has(world, ship), xs.get(world, ship), world.matching([]), world.is_alive(ship))
+  _ = world.read_at_most(reader, 0)
   world.request_rescan(reader)
   _ = world.read(reader)
   _ = xs.remove(edit world, ship)

@@ -22,6 +22,10 @@ pub fn Scene.move(edit self, entity: Entity) { @positions.set(edit @world, entit
 
 pub fn Scene.reshape(edit self, entity: Entity) { @shapes.set(edit @world, entity, "box") }
 
+pub fn Scene.remove_position(edit self, entity: Entity) {
+  _ = @positions.remove(edit @world, entity)
+}
+
 pub fn Scene.remove_shape(edit self, entity: Entity) { _ = @shapes.remove(edit @world, entity) }
 
 // Registers a reader of "position changed and shape present", and has it run once.
