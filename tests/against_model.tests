@@ -1,12 +1,15 @@
 // Takes the same steps in a world and in the model, and compares every answer.
 import random
-import ticks { Changes, Condition, Despawned, Entity, Reader, Report, Rescan, Table, World }
+import ticks {
+  Changes, Condition, Despawned, Entity, LimitedReport, Reader, Report, Rescan, Table, World,
+}
 import ./model { Kind, Model, Rule, sorted }
 
 // The test's entities take these slots, which are at the edges of blocks and regions.
 const slots = [0, 1, 63, 64, 4095, 4096]
 
 type Actor = Int where 0 <= it < 6
+type SmallLimit = Int where 0 <= it <= 4
 type Rules = List<Rule> where it.size <= 3
 
 type Step =
@@ -17,6 +20,7 @@ type Step =
   | remove(Actor, Kind)
   | register(Rules)
   | read(u8)
+  | read_at_most(u8, SmallLimit)
   | request_rescan(u8)
 
 type Pair {
@@ -61,6 +65,7 @@ fn Pair.apply(edit self, step: Step) {
       @model.register(rules)
     }
     :read(pick) => @compare_reports(Int(pick) % @readers.size)
+    :read_at_most(pick, limit) => @compare_reports(Int(pick) % @readers.size, limit)
     :request_rescan(pick) => {
       @world.request_rescan(@readers[Int(pick) % @readers.size])
       @model.request_rescan(Int(pick) % @readers.size)
@@ -94,13 +99,19 @@ fn Pair.condition(self, rule: Rule) -> Condition {
 }
 
 // Removals come in no particular order.
-fn Pair.compare_reports(edit self, index: Size) {
-  report: Report = match @world.read(@readers[index]) {
+fn Pair.compare_reports(edit self, index: Size, limit: Int? = none) {
+  given = if limit is some(most) {
+    @world.read_at_most(@readers[index], most)
+  } else {
+    LimitedReport { report: @world.read(@readers[index]), owed: 0 }
+  }
+
+  report: Report = match given.report {
     :changes(changes) => :changes(Changes { ..changes, removed: sorted(changes.removed) })
     :rescan(rescan) => :rescan(Rescan { ..rescan, removed: sorted(rescan.removed) })
   }
 
-  expect report == @model.read(index)
+  expect (LimitedReport { ..given, report }) == @model.read(index, limit)
   if report is :rescan(_) { @rescans += 1 }
 }
 
@@ -146,6 +157,58 @@ test "readers that run at different rates get the model's reports" (
   }
 
   pair.compare_everything()
+}
+
+test "readers that lag behind a busy world get the model's reports" (
+  queries: [Rules; 3],
+  seed: u32,
+) {
+  var pair = Pair.new(), rng = random.new(seed)
+  pair.apply(:register([:changed(0)]))
+  for rules in queries { pair.apply(:register(rules)) }
+  for _ in 0..150 {
+    for _ in 0..3 { pair.apply(random_edit(edit rng)) }
+    pick = u8(rng.below(4))
+    pair.apply(match rng.below(20) {
+      0 => :request_rescan(pick)
+      1 => :read(pick)
+      else => :read_at_most(pick, rng.below(3))
+    })
+  }
+
+  pair.compare_everything()
+}
+
+// Runs a reader that keeps a copy of the first table, and returns how much it's still owed.
+fn Pair.update_copy(edit self, reader: Reader, edit kept: Map<Entity, Int?>, limit: Int) -> Int {
+  given = @world.read_at_most(reader, limit)
+  :changes(changes) = given.report else panic("the reader was told to rescan")
+  expect changes.removed.size + changes.added.size + changes.changed.size <= limit
+  for entity in changes.removed { expect kept.swap_remove(entity) is not none }
+  for entity in changes.added {
+    expect kept.put(entity, @tables[0].get(@world, entity)) is none
+  }
+
+  for entity in changes.changed {
+    // No value is written twice, so a change that was told twice would leave the copy as it was.
+    value: Int? = @tables[0].get(@world, entity)
+    expect kept.put(entity, value) is some(before) and before != value
+  }
+
+  expect not kept.values().has(none)
+  given.owed
+}
+
+test "a copy that's kept with limits is up to date whenever nothing is owed" (seed: u32) {
+  var pair = Pair.new(), rng = random.new(seed), kept = Map<Entity, Int?>()
+  query: List<Condition> = [:changed(pair.tables[0].id), :absent(pair.tables[1].id)]
+  reader = pair.world.register(query)
+  for _ in 0..60 {
+    for _ in 0..rng.below(16) { pair.apply(random_edit(edit rng)) }
+    if pair.update_copy(reader, edit kept, rng.below(3)) > 0 { continue }
+    expect sorted(kept.keys()) == pair.world.matching(query)
+    expect kept.all((entity, value) => value == pair.tables[0].get(pair.world, entity))
+  }
 }
 
 test "the reports are the model's as the counters wrap" {

@@ -1,6 +1,6 @@
 // A slow and plain version of the package, with no stamps, slots or blocks. Every event is told to
 // every reader as it happens. It calls nothing of the package's, and only borrows its result types.
-import ticks { Changes, Entity, Report, Rescan }
+import ticks { Changes, Entity, LimitedReport, Report, Rescan }
 
 pub type Kind = Int where 0 <= it < 3
 pub type Kinds = List<Kind> where it.size <= 4
@@ -19,16 +19,27 @@ type Routine {
   ticks_slept: Map<Activity, Int> = Map(),
 }
 
+// An entry that a reader is owed, and the run that found it.
+type Debt { entity: Entity, list: ListName, run: Int }
+type ListName = removed | added | changed
+
+// What a reader is owed, and the entities that it was given and hasn't since been told are removed.
+type Account { runs: Int = 0, debts: List<Debt> = [], held: Set<Entity> = Set() }
+
 pub type Model {
   pub readonly alive: Set<Entity> = Set(),
   pub readonly components: Map<(Entity, Kind), Int> = Map(),
   routines: List<Routine> = [],
+  accounts: List<Account> = [],  // There's one for each routine.
   unread: Set<Activity> = Set(),
 }
 
 pub fn Model.new() -> Model { Model {} }
 
-pub fn Model.register(edit self, rules: [Rule]) { @routines.push(Routine { rules: copy rules }) }
+pub fn Model.register(edit self, rules: [Rule]) {
+  @routines.push(Routine { rules: copy rules })
+  @accounts.push(Account {})
+}
 
 pub fn Model.request_rescan(edit self, index: Size) { @routines[index].wants_rescan = true }
 
@@ -77,7 +88,66 @@ fn Model.matches(self, rules: [Rule], entity: Entity) -> Bool {
   })
 }
 
-pub fn Model.read(edit self, index: Size) -> Report {
+pub fn Model.read(edit self, index: Size, limit: Int?) -> LimitedReport {
+  found = @find(index)
+  edit account = @accounts[index]
+  report: Report = match found {
+    :changes(changes) => {
+      account.join(changes)
+      :changes(account.give(limit else account.debts.size))
+    }
+    :rescan(rescan) => :rescan(account.rescan(rescan.matching))
+  }
+
+  LimitedReport { report, owed: account.debts.size }
+}
+
+fn Account.join(edit self, found: Changes) {
+  @runs += 1
+  for entity in found.removed {
+    if not @owes(entity, :added) { @debts.push(Debt { entity, list: :removed, run: @runs }) }
+    @debts.retain(debt => debt.entity != entity or debt.list == :removed)
+  }
+
+  for entity in found.added { @debts.push(Debt { entity, list: :added, run: @runs }) }
+  for entity in found.changed {
+    if @owes(entity, :added) or @owes(entity, :changed) { continue }
+    @debts.push(Debt { entity, list: :changed, run: @runs })
+  }
+}
+
+fn Account.owes(self, entity: Entity, list: ListName) -> Bool {
+  @debts.any(debt => debt.entity == entity and debt.list == list)
+}
+
+fn Account.give(edit self, limit: Int) -> Changes {
+  @debts.sort_by(debt => (debt.list != :removed, debt.run, debt.entity.slot))
+  given = copy @debts.first_items(limit)
+  @debts.remove_range(0, given.size)
+  for debt in given {
+    if debt.list == :removed { expect @held.swap_remove(debt.entity) }
+    if debt.list == :added { expect @held.add(debt.entity) }
+  }
+
+  Changes {
+    removed: listed(given, :removed),
+    added: listed(given, :added),
+    changed: listed(given, :changed),
+  }
+}
+
+fn listed(debts: [Debt], list: ListName) -> List<Entity> {
+  sorted(debts.filter(debt => debt.list == list).map(debt => debt.entity))
+}
+
+fn Account.rescan(edit self, matching: [Entity]) -> Rescan {
+  removed = sorted(@held.keys().filter(entity => not matching.has(entity)))
+  self = Account { held: Set.of(matching) }
+  Rescan { removed, matching: copy matching }
+}
+
+// Returns what has happened since a reader's last run.
+fn Model.find(edit self, index: Size) -> Report {
   rules = copy @routines[index].rules
   matching = sorted(@alive.keys().filter(entity => @matches(rules, entity)))
   routine =
