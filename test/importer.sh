@@ -33,7 +33,7 @@ fn main() {
   speeds.set(edit world, ship, 1.5)
   targets.set(edit world, ship, none)
   keys.set(edit world, ship, Key { door: 1 })
-  _ = world.read(reader)
+  Console.print("{world.read_at_most(reader, 0).owed} {world.read_at_most(reader, 1).owed}")
   _ = keys.change(edit world, ship, (edit key) => { key.door = 2; fail Locked {} }) catch _ { true }
 
   :changes(changes) = world.read(reader) else panic("the reader was told to rescan")
@@ -48,4 +48,4 @@ END
 
 stet release
 out/main > actual
-printf '[0v0] 2\ntrue false\n3\n' | diff - actual
+printf '1 0\n[0v0] 2\ntrue false\n3\n' | diff - actual

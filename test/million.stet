@@ -42,6 +42,45 @@ fn Game.time_edits(edit self, reader: Reader, count: Size, rounds: Int) {
   Console.print("{count} edits: {editing / rounds} to make, {reading / rounds} to read")
 }
 
+// Has a reader take these changes 100 at a time. Each run before the last is a full one.
+fn Game.time_backlog(edit self, reader: Reader, title: Str, expected: Changes) {
+  var left = expected.removed.size + expected.added.size + expected.changed.size, all = Changes {}
+  start = Clock.monotonic()
+  if @world.read_at_most(reader, 0).owed != left { panic("wrong count of {title}") }
+  middle = Clock.monotonic()
+  while left > 0 {
+    given = @world.read_at_most(reader, 100)
+    :changes(changes) = given.report else panic("the reader was told to rescan")
+    all.removed.extend(changes.removed)
+    all.added.extend(changes.added)
+    all.changed.extend(changes.changed)
+    left -= min(left, 100)
+    if given.owed != left { panic("wrong count of {title}") }
+  }
+
+  Console.print("{title}: {middle - start} to find, {Clock.monotonic() - middle} at 100 a run")
+  if all != expected { panic("wrong reports of {title}") }
+}
+
+fn Game.time_limits(edit self) {
+  reader = @world.register([:changed(@positions.id)])
+  crowd = @world.matching([])
+  @time_backlog(reader, "a million added", Changes { added: crowd })
+  for entity in crowd { @positions.set(edit @world, entity, 1) }
+  @time_backlog(reader, "a million changed", Changes { changed: crowd })
+
+  var shuffled = copy crowd, rng = random.new(1)
+  rng.shuffle(edit shuffled)
+  for entity in shuffled { @world.despawn(entity) }
+  newcomers = List.filled_by(entity_count, _ => @spawn()).sorted_by(entity => entity.slot)
+  @time_backlog(reader, "a million replaced", Changes { removed: crowd, added: newcomers })
+
+  late = @world.register([:changed(@positions.id)])
+  _ = @world.read_at_most(late, 0)
+  for entity in newcomers[..entity_count - 1] { @world.despawn(entity) }
+  @time_backlog(late, "one left of a million", Changes { added: copy newcomers.last_items(1) })
+}
+
 fn main() {
   var world = World.new()
   positions = Table<Int>.new(edit world)
@@ -74,4 +113,6 @@ fn main() {
   if game.changes(reader) != (Changes { removed: game.entities, added: newcomers }) {
     panic("wrong report of reused slots")
   }
+
+  game.time_limits()
 }
