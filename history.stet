@@ -2,7 +2,7 @@
 // stamps. proved.stet shows that it's told just that. None of this is compiled.
 part of ticks
 
-// What has happened since the reader's last run.
+// What has happened since the reader's last run, and what that left owed.
 internal spec data History {
   has_run: Bool = false,
   asked_for_rescan: Bool = false,
@@ -10,15 +10,18 @@ internal spec data History {
   matched_then: Bool = false,
   matched_throughout: Bool = false,
   written: SpecSet<Size> = SpecSet<Size>(),  // The columns in which the entity was written.
+  owed: Listing = Listing {},
 }
 
-// `matches` says whether the entity matches the reader's query once the call is done.
+// `matches` says whether the entity matches the reader's query once the call is done. `left` is
+// what the reader's own run left owed, which `is_told_by` pins down. No other call changes that.
 internal spec fn History.after(
   self,
   call: Call,
   reader: Reader,
   entity: Entity,
   matches: Bool,
+  left: Listing,
 ) -> History {
   next = History { ..self, matched_throughout: @matched_throughout and matches }
   match call {
@@ -26,6 +29,7 @@ internal spec fn History.after(
       has_run: true,
       matched_then: matches,
       matched_throughout: matches,
+      owed: left,
     }
     :read(_) => History { ..next, other_runs: @other_runs + 1 }
     :request_rescan(asker) if asker == reader => History { ..next, asked_for_rescan: true }
@@ -39,23 +43,44 @@ internal spec fn History.after(
 
 internal spec fn History.has_written(self, id: TableId) -> Bool { @written.has(id.column) }
 
+// Whether the reader was given the entity, and hasn't since been told that it's removed.
+internal spec fn History.is_held(self) -> Bool { @owed.is_held(@matched_then) }
+
+spec fn History.news(self, conditions: [Condition], matches: Bool) -> Listing {
+  Listing {
+    removed: @matched_then and not @matched_throughout,
+    added: matches and not @matched_throughout,
+    changed: @matched_throughout and counts_as_changed(conditions, @written),
+  }
+}
+
 internal spec fn History.is_told_by(
   self,
   report: Report,
   conditions: [Condition],
   entity: Entity,
   matches: Bool,
+  left: Listing,
 ) -> Bool {
   match report {
     :changes(changes) => not @asked_for_rescan
-      and changes.removed.has(entity) == (@matched_then and not @matched_throughout)
-      and changes.added.has(entity) == (matches and not @matched_throughout)
-      and changes.changed.has(entity)
-        == (@matched_throughout and counts_as_changed(conditions, @written))
+      and @owed.joined(@news(conditions, matches)).is_split(Listing.of(changes, entity), left)
+      and makes_sense(Listing.of(changes, entity), matches, @is_held(), left.is_held(matches))
     :rescan(rescan) => (@asked_for_rescan or (@has_run and @other_runs >= 60_000))
-      and rescan.removed.has(entity) == (@matched_then and not matches)
+      and rescan.removed.has(entity) == (@is_held() and not matches)
       and rescan.matching.has(entity) == matches
+      and left == Listing {}
   }
+}
+
+// A routine is never told to add what it holds, to remove or change what it doesn't, or to look at
+// an entity that doesn't match now. And it only comes to hold or drop one by being told to.
+spec fn makes_sense(told: Listing, matches: Bool, held_before: Bool, held_after: Bool) -> Bool {
+  is_kept = held_before and not told.removed
+  (not told.removed or held_before)
+    and (not told.added or (matches and not is_kept))
+    and (not told.changed or (matches and is_kept))
+    and held_after == (is_kept or told.added)
 }
 
 // The rest is how that's proved. A reader's tracker and the stamps hold its history between them.
@@ -72,7 +97,8 @@ internal spec fn World.recalls(
     and asks_for(tracker.query, conditions)
     and (tracker.progress is :rescan_requested) == history.asked_for_rescan
     and (history.asked_for_rescan or (tracker.progress is :following) == history.has_run)
-    and tracker.was_given(@entities, entity) == history.matched_then
+    and tracker.matched_last(@entities, entity) == history.matched_then
+    and tracker.backlog.owes(entity) == history.owed
     and (history.asked_for_rescan
       or tracker.has_kept(@columns, @entities, entity) == history.matched_throughout)
     and if tracker.progress is :following {
@@ -113,7 +139,13 @@ internal proof fn history_is_kept(
   require before.recalls(history, reader, conditions, entity) and after.results_from(before, call)
   require not (call is :unregister(gone) and gone == reader)
   claim after.recalls(
-    history.after(call, reader, entity, after.matches(conditions, entity)),
+    history.after(
+      call,
+      reader,
+      entity,
+      after.matches(conditions, entity),
+      after.owes(reader, entity),
+    ),
     reader,
     conditions,
     entity,
@@ -136,13 +168,21 @@ internal proof fn history_is_told(
   world: World,
   after: World,
   report: Report,
+  limit: Int,
   history: History,
   reader: Reader,
   conditions: [Condition],
   entity: Entity,
 ) {
-  require world.recalls(history, reader, conditions, entity) and after.gave(report, reader, world)
-  claim history.is_told_by(report, conditions, entity, world.matches(conditions, entity))
+  require world.recalls(history, reader, conditions, entity)
+    and after.gave(report, reader, limit, world)
+  claim history.is_told_by(
+    report,
+    conditions,
+    entity,
+    world.matches(conditions, entity),
+    after.owes(reader, entity),
+  )
 
   unfold world.recalls(history, reader, conditions, entity)
   tracker = world.trackers[reader]

@@ -1,9 +1,11 @@
 // Laws about whole histories of calls. This file is only here for its proofs, and the package's
 // users can't import it.
+import ./core/backlog { Limit, Listing, no_limit }
 import ./core/entities { Entities, Entity }
 import ./core/stamps { Stamps }
 import ./ticks {
-  Call, Condition, History, Reader, Table, TableId, World, history_is_kept, history_is_told,
+  Call, Condition, History, LimitedReport, Reader, Table, TableId, World, history_is_kept,
+  history_is_told,
 }
 
 // All that can happen to a table's stamps: a write, or the run of some reader.
@@ -105,13 +107,25 @@ pub type GameEvent =
   | register(List<Condition>)
   | unregister(Reader)
   | request_rescan(Reader)
-  | read(Reader)
+  | read(Reader, Limit?)
+
+// Runs a reader, with or without a limit.
+fn Game.run(edit self, reader: Reader, limit: Limit?) -> LimitedReport {
+  claim identical(@tables, old @tables) and @world.results_from(old @world, :read(reader))
+  claim if succeeds {
+    @world.gave(result.report, reader, limit else no_limit, old @world)
+      and result.owed == @world.total_owed(reader)
+  }
+
+  if limit is some(most) { return @world.read_at_most(reader, most) }
+  LimitedReport { report: @world.read(reader), owed: 0 }
+}
 
 // Makes a call, which may fail, and returns what it was.
 fn Game.play(edit self, event: GameEvent) -> ProofOnly<Call> {
   claim @world.results_from(old @world, result)
   claim if result is :unregister(reader) { event == :unregister(reader) }
-  claim if result is :read(reader) { event == :read(reader) }
+  claim if result is :read(reader) { event is :read(runner, _) and runner == reader }
   claim every at, before in old @tables {
     at < @tables.size and @tables[at].id == before.id and every entity: Entity {
       is_written = result is :write(id, written) and id == before.id and written == entity
@@ -146,8 +160,8 @@ fn Game.play(edit self, event: GameEvent) -> ProofOnly<Call> {
       @world.request_rescan(reader) catch _ {}
       return proof_only(:request_rescan(reader))
     }
-    :read(reader) => {
-      _ = @world.read(reader) catch _ {}
+    :read(reader, limit) => {
+      _ = @run(reader, limit) catch _ {}
       return proof_only(:read(reader))
     }
   }
@@ -161,9 +175,11 @@ pub fn register_then_read(
   edit game: Game,
   conditions: [Condition],
   events: [GameEvent],
+  limit: Limit?,
   entity: Entity,
 ) -> ProofOnly<Bool> {
-  // The report says just what the calls did to the entity, as history.stet spells out.
+  // The report and what's left owed say just what the calls did to the entity, as history.stet
+  // spells out. If the run says that nothing is owed, as one with no limit does, nothing is.
   claim succeeds and result
 
   reader = game.world.register(conditions)
@@ -176,36 +192,58 @@ pub fn register_then_read(
     spec before = game.world
     _call = game.play(event)
     proof history_is_kept(before, game.world, _call, history, reader, conditions, entity)
-    spec history = history.after(_call, reader, entity, game.world.matches(conditions, entity))
+    spec history = history.after(
+      _call,
+      reader,
+      entity,
+      game.world.matches(conditions, entity),
+      game.world.owes(reader, entity),
+    )
   }
 
   spec last = game.world
-  _report = game.world.read(reader)
-  proof history_is_told(last, game.world, _report, history, reader, conditions, entity)
-  proof_only(history.is_told_by(_report, conditions, entity, last.matches(conditions, entity)))
+  _given = game.run(reader, limit)
+  proof history_is_told(
+    last,
+    game.world,
+    _given.report,
+    limit else no_limit,
+    history,
+    reader,
+    conditions,
+    entity,
+  )
+  spec left = game.world.owes(reader, entity)
+  proof_only(
+    history.is_told_by(_given.report, conditions, entity, last.matches(conditions, entity), left)
+      and (_given.owed > 0 or left == Listing {})
+  )
 }
 
 // A renderer draws one table's components, and redraws only what it's told to. Its query may also
 // ask that any others be present or absent. Returns what's on its screen for one entity, after any
-// calls and then a last run.
+// calls and then a last run, and how many entries it's still owed.
 pub fn draw_from_reports(
   edit game: Game,
   at: Size,
   conditions: [Condition],
   events: [GameEvent],
+  last_limit: Limit?,
   entity: Entity,
-) -> Int? {
+) -> (Int?, Int) {
   proved require at < game.tables.size and watches_only(conditions, game.tables[at].id)
 
-  // The screen is never out of date, and has no ghosts.
-  claim succeeds
-    and at < game.tables.size
-    and result
-      == if game.world.matches(conditions, entity) {
-        game.tables[at].value_of(entity)
-      } else {
-        none
-      }
+  // Whenever nothing is owed, the screen is up to date, and has no ghosts.
+  claim succeeds and at < game.tables.size
+  claim if succeeds and (last_limit is none or result.1 == 0) {
+    at < game.tables.size
+      and result.0
+        == if game.world.matches(conditions, entity) {
+          game.tables[at].value_of(entity)
+        } else {
+          none
+        }
+  }
 
   reader = game.world.register(conditions)
   var drawn: Int? = none
@@ -216,19 +254,30 @@ pub fn draw_from_reports(
 
     if event == :unregister(reader) { continue }
     spec before = game.world
-    if event == :read(reader) {
-      game.redraw(edit drawn, reader, at, entity, proof_only(history), conditions)
-      spec history =
-        history.after(:read(reader), reader, entity, game.world.matches(conditions, entity))
+    if event is :read(runner, limit) and runner == reader {
+      _ = game.redraw(edit drawn, reader, limit, at, entity, proof_only(history), conditions)
+      spec history = history.after(
+        :read(reader),
+        reader,
+        entity,
+        game.world.matches(conditions, entity),
+        game.world.owes(reader, entity),
+      )
     } else {
       _call = game.play(event)
       proof history_is_kept(before, game.world, _call, history, reader, conditions, entity)
-      spec history = history.after(_call, reader, entity, game.world.matches(conditions, entity))
+      spec history = history.after(
+        _call,
+        reader,
+        entity,
+        game.world.matches(conditions, entity),
+        game.world.owes(reader, entity),
+      )
     }
   }
 
-  game.redraw(edit drawn, reader, at, entity, proof_only(history), conditions)
-  drawn
+  owed = game.redraw(edit drawn, reader, last_limit, at, entity, proof_only(history), conditions)
+  (drawn, owed)
 }
 
 spec fn watches_only(conditions: [Condition], id: TableId) -> Bool {
@@ -238,37 +287,60 @@ spec fn watches_only(conditions: [Condition], id: TableId) -> Bool {
 }
 
 spec fn is_drawn(drawn: Int?, history: History, table: Table<Int>, entity: Entity) -> Bool {
-  (history.matched_then or (drawn is none and not history.matched_throughout))
+  (history.is_held() or drawn is none)
+    and (history.matched_then or not history.matched_throughout)
     and (not history.matched_throughout
+      or history.owed.added
+      or history.owed.changed
       or history.has_written(table.id)
       or drawn == table.value_of(entity))
 }
 
-// Runs the renderer once.
+// Runs the renderer once, and returns how many entries it's still owed.
 fn Game.redraw(
   edit self,
   edit drawn: Int?,
   reader: Reader,
+  limit: Limit?,
   at: Size,
   entity: Entity,
   history: ProofOnly<History>,
   conditions: [Condition],
-) {
+) -> Int {
   proved require at < @tables.size and watches_only(conditions, @tables[at].id)
   proved require @world.recalls(history, reader, conditions, entity)
     and is_drawn(drawn, history, @tables[at], entity)
   claim succeeds and identical(@tables, old @tables)
   claim @world.recalls(
-    history.after(:read(reader), reader, entity, @world.matches(conditions, entity)),
+    history.after(
+      :read(reader),
+      reader,
+      entity,
+      @world.matches(conditions, entity),
+      @world.owes(reader, entity),
+    ),
     reader,
     conditions,
     entity,
   )
-  claim drawn
-    == if @world.matches(conditions, entity) { @tables[at].value_of(entity) } else { none }
+  claim if succeeds and (limit is none or result == 0) { @world.owes(reader, entity) == Listing {} }
+  claim drawn is none or @world.owes(reader, entity).is_held(@world.matches(conditions, entity))
+  claim if @world.matches(conditions, entity) {
+    left = @world.owes(reader, entity)
+    left.added or left.changed or drawn == @tables[at].value_of(entity)
+  }
 
-  report = @world.read(reader)
-  proof history_is_told(old @world, @world, report, history, reader, conditions, entity)
+  LimitedReport { report, owed } = @run(reader, limit)
+  proof history_is_told(
+    old @world,
+    @world,
+    report,
+    limit else no_limit,
+    history,
+    reader,
+    conditions,
+    entity,
+  )
   proof history_is_kept(old @world, @world, :read(reader), history, reader, conditions, entity)
   (erases, draws) = match report {
     :changes(changes) =>
@@ -278,4 +350,5 @@ fn Game.redraw(
 
   if erases { drawn = none }
   if draws { drawn = @tables[at].get(@world, entity) }
+  owed
 }

@@ -4,7 +4,7 @@ pub module
 
 part history, ticks_spec
 
-import ./core/backlog { no_limit }
+import ./core/backlog { Listing, no_limit }
 import ./core/column {
   Column, are_empty_where_vacant, is_stamped_if, stamped_membership, ticked_at_most,
 }
@@ -105,6 +105,7 @@ pub type World {
   // A new reader never takes another's place, and each agrees with the columns.
   claim every reader, _ in @trackers { reader.id < @next_reader_id }
   claim every _, tracker in @trackers { tracker.is_valid(@columns, @entities) }
+  claim every _, tracker in @trackers { tracker.owes_consistently(@entities) }
 
 pub fn World.new() -> World {
   claim every entity: Entity { not result.is_alive(entity) }
@@ -226,7 +227,9 @@ pub fn World.unregister(edit self, reader: Reader) -> ignorable Bool {
 pub fn World.read(edit self, reader: Reader) -> Report fails Unregistered {
   claim @follows(old self, :read(reader)) and @has_same_contents(old self)
   claim fails == not (old @trackers).has(reader)
-  claim if succeeds { @gave(result, reader, old self) }
+  claim if succeeds {
+    @gave(result, reader, no_limit, old self) and @total_owed(reader) == 0
+  }
 
   // A run doesn't bring a rescan any closer for the readers of other tables.
   claim if (old @trackers).get(reader) is some(runner) {
@@ -242,6 +245,16 @@ pub fn World.read(edit self, reader: Reader) -> Report fails Unregistered {
 // ignores the limit, and leaves nothing owed.
 pub fn World.read_at_most(edit self, reader: Reader, limit: Limit) -> LimitedReport
     fails Unregistered {
+  claim @follows(old self, :read(reader)) and @has_same_contents(old self)
+  claim fails == not (old @trackers).has(reader)
+  claim if succeeds {
+    @gave(result.report, reader, limit, old self) and result.owed == @total_owed(reader)
+  }
+
+  claim if (old @trackers).get(reader) is some(runner) {
+    runner.query.ticked_no_others(old @columns, @columns)
+  }
+
   edit tracker = @trackers.get(reader) else fail Unregistered {}
   limited = tracker.read(edit @columns, @entities, limit)
   proof all_stay_valid(old self, @columns, @entities)

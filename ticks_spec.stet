@@ -96,13 +96,27 @@ spec fn World.has_same_components(self, before: World) -> Bool {
 
 spec fn World.has_spawned(self, entity: Entity) -> Bool { @entities.has_reached(entity) }
 
-// A reader was given the report that it was due, and now knows of all that matches.
-internal spec fn World.gave(self, report: Report, reader: Reader, before: World) -> Bool {
+// A reader was given the report that it was due, and is owed the rest.
+internal spec fn World.gave(
+  self,
+  report: Report,
+  reader: Reader,
+  limit: Int,
+  before: World,
+) -> Bool {
   before.trackers.get(reader) is some(earlier)
     and @trackers.get(reader) is some(tracker)
-    and earlier.is_due(report, before.columns, before.entities)
+    and tracker.gave(report, limit, earlier, before.columns, before.entities)
     and tracker.query == earlier.query
     and tracker.has_just_run(@columns, @entities)
+}
+
+internal spec fn World.owes(self, reader: Reader, entity: Entity) -> Listing {
+  if @trackers.get(reader) is some(tracker) { tracker.backlog.owes(entity) } else { Listing {} }
+}
+
+internal spec fn World.total_owed(self, reader: Reader) -> Int {
+  if @trackers.get(reader) is some(tracker) { tracker.backlog.size() } else { 0 }
 }
 
 // What a table has in an entity's slot, which is what `get` returns if the entity has a component.

@@ -1,8 +1,13 @@
 // What a reader's runs have found, and their limits haven't yet let it be given. It holds no ticks,
 // so nothing in it expires, and it allocates nothing until a run leaves something owed.
-import ./entities { Entity }
-import ./line { Entry, Kind, Line }
-import ./tracker { Changes }
+
+part backlog_spec
+
+import ./entities { Entities, Entity }
+import ./line { Entry, Kind, Line, has_distinct_slots }
+import ./query { Query, has_no_repeats, is_in_slot_order }
+import ./stamps { Stamps }
+import ./tracker { Changes, Report, Rescan }
 
 // The most entries that a report may have.
 pub type Limit = Int where it >= 0
@@ -16,13 +21,37 @@ pub type Backlog {
   removals: Line,
   updates: Line,  // Added and changed.
 }
+  claim every entry in @removals.entries { entry.kind == :removed }
+  claim every entry in @updates.entries { entry.kind != :removed }
 
-pub fn Backlog.new() -> Backlog { Backlog { removals: Line.new(), updates: Line.new() } }
+pub fn Backlog.new() -> Backlog {
+  claim result.size() == 0
+
+  Backlog { removals: Line.new(), updates: Line.new() }
+}
 
 pub fn Backlog.size(self) -> Int { @removals.size + @updates.size }
 
+// Takes what a run found, and returns what it's given.
+pub fn Backlog.report(edit self, take found: Report, limit: Limit) -> Report {
+  proved require @can_take(found)
+  claim @gave(result, limit, old self, found)
+
+  // It looks inside no block, so an owed entry doesn't make a run visit one.
+  claim Query.slots_matching never called
+  claim Stamps.slots_touched never called
+
+  match take found {
+    :changes(changes) => :changes(@pass(changes, limit))
+    :rescan(rescan) => :rescan(@settle(rescan))
+  }
+}
+
 // Adds what a run found to what's owed, and takes out as much as the limit allows.
-pub fn Backlog.pass(edit self, take found: Changes, limit: Limit) -> Changes {
+fn Backlog.pass(edit self, take found: Changes, limit: Limit) -> Changes {
+  proved require @can_take(:changes(found))
+  claim @passed(result, limit, old self, found)
+
   if @size() == 0 and found.removed.size + found.added.size + found.changed.size <= limit {
     return found
   }
@@ -32,36 +61,72 @@ pub fn Backlog.pass(edit self, take found: Changes, limit: Limit) -> Changes {
   @give(limit)
 }
 
-// Drops all that's owed, for a rescan. `stopped` matched at the last run and don't now. Returns the
-// entities that the reader still holds, and that don't match now.
-pub fn Backlog.settle(
-  edit self,
-  take stopped: List<Entity>,
-  is_matching: fn(Entity) -> Bool,
-) -> List<Entity> {
-  if @size() == 0 { return stopped }
+// Drops all that's owed, for a rescan, which has to remove what the reader holds and doesn't match.
+fn Backlog.settle(edit self, take found: Rescan) -> Rescan {
+  proved require @can_take(:rescan(found))
+  claim @settled(result, old self, found)
 
-  @join_removals(stopped)
-  removed = @give(@removals.size).removed
+  if @size() == 0 { return found }
+
+  @join_removals(found.removed)
+  cancel_all(edit @removals, found.matching)
+  removed = entities_of(@removals.pop_front(@removals.size), :removed)
   self = Backlog.new()
-  removed.filter(entity => not is_matching(entity))
+  Rescan { ..found, removed }
 }
 
 fn Backlog.join_removals(edit self, stopped: [Entity]) {
+  proved require @can_remove(stopped)
+  claim every entity: Entity {
+    @owes(entity) == (old self).owes(entity).joined(Listing { removed: stopped.has(entity) })
+  }
+
+  claim every entry: Entry {
+    @updates.entries.has(entry)
+      == ((old @updates).entries.has(entry) and not stopped.has(entry.entity))
+  }
+
   // The reader has yet to be given an entity that's owed as added, so it has nothing to remove.
   held = stopped.filter(entity => @updates.kind_of(entity) != :added)
   push_by_slot(edit @removals, entries_of(held, :removed))
-  for entity in stopped { @updates.cancel(entity) }
+  cancel_all(edit @updates, stopped)
 }
 
 fn Backlog.join_updates(edit self, added: [Entity], changed: [Entity]) {
+  proved require is_in_slot_order(added) and is_in_slot_order(changed)
+  proved require fit_behind(@updates.entries, [], added, changed)
+  claim identical(@removals, old @removals)
+  claim every entity: Entity {
+    @owes(entity) == (old self).owes(entity)
+      .joined(Listing { added: added.has(entity), changed: changed.has(entity) })
+  }
+
   newly_changed = changed.filter(entity => @updates.kind_of(entity) is none)
   push_by_slot(edit @updates, entries_of(added, :added) + entries_of(newly_changed, :changed))
 }
 
 fn Backlog.give(edit self, limit: Limit) -> Changes {
+  claim result.is_in_order() and result.fills(limit, @size())
+  claim every entity: Entity {
+    (old self).owes(entity).is_split(Listing.of(result, entity), @owes(entity))
+  }
+
+  claim @put_removals_first(result)
+
   removals = @removals.pop_front(min(limit, @removals.size))
-  var updates = @updates.pop_front(min(limit - removals.size, @updates.size))
+  updates = @updates.pop_front(min(limit - removals.size, @updates.size))
+  changes_of(removals, updates)
+}
+
+fn changes_of(removals: [Entry], take updates: List<Entry>) -> Changes {
+  proved require has_distinct_slots(removals) and every entry in removals { entry.kind == :removed }
+  proved require has_distinct_slots(updates) and every entry in updates { entry.kind != :removed }
+  claim result.is_in_order() and result.removed.size == removals.size
+  claim result.added.size + result.changed.size == old updates.size
+  claim every entity: Entity {
+    Listing.of(result, entity) == Listing.in_lines(removals, old updates, entity)
+  }
+
   updates.sort_by_int(entry => entry.entity.slot)
   Changes {
     removed: entities_of(removals, :removed),
@@ -70,15 +135,52 @@ fn Backlog.give(edit self, limit: Limit) -> Changes {
   }
 }
 
+fn cancel_all(edit line: Line, entities: [Entity]) {
+  claim every entry: Entry {
+    line.entries.has(entry) == ((old line).entries.has(entry) and not entities.has(entry.entity))
+  }
+
+  for at, entity in entities {
+    invariant every entry: Entry {
+      line.entries.has(entry)
+        == ((old line).entries.has(entry) and not entities[..at].has(entry.entity))
+    }
+
+    line.cancel(entity)
+  }
+}
+
 fn push_by_slot(edit line: Line, take entries: List<Entry>) {
+  proved require has_distinct_slots(entries)
+  proved require every entry in entries {
+    every other in line.entries { other.entity.slot != entry.entity.slot }
+  }
+
+  claim every entry: Entry {
+    line.entries.has(entry) == ((old line).entries.has(entry) or (old entries).has(entry))
+  }
+
   entries.sort_by_int(entry => entry.entity.slot)
-  for entry in entries { line.push(entry) }
+  for at, entry in entries {
+    invariant line.entries == (old line).entries + entries[..at]
+
+    line.push(entry)
+  }
 }
 
 fn entries_of(entities: [Entity], kind: Kind) -> List<Entry> {
+  claim every entry: Entry {
+    result.has(entry) == (entry.kind == kind and entities.has(entry.entity))
+  }
+
   entities.map(entity => Entry { entity, kind })
 }
 
 fn entities_of(entries: [Entry], kind: Kind) -> List<Entity> {
+  claim every entity: Entity { result.has(entity) == entries.has(Entry { entity, kind }) }
+  claim result.size == entries.count(entry => entry.kind == kind)
+  claim if has_distinct_slots(entries) { has_no_repeats(result) }
+  claim if has_rising_slots(entries) { is_in_slot_order(result) }
+
   entries.filter(entry => entry.kind == kind).map(entry => entry.entity)
 }

@@ -38,13 +38,6 @@ pub fn Query.slots_matching(self, columns: [Column], block: Size) -> u64 {
   slots
 }
 
-pub fn Query.is_matching(self, columns: [Column], entities: Entities, entity: Entity) -> Bool {
-  proved require @fits(columns)
-
-  slots = @slots_matching(columns, entity.slot / slots_per_block)
-  entities.is_alive(entity) and (slots >> (entity.slot % slots_per_block)) & 1 == 1
-}
-
 pub fn Query.matching(self, columns: [Column], entities: Entities) -> List<Entity> {
   proved require @fits(columns) and are_empty_where_vacant(columns, entities)
   claim every entity: Entity {

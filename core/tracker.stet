@@ -4,7 +4,7 @@
 part tracker_spec
 
 import masks
-import ./backlog { Backlog, Limit }
+import ./backlog { Backlog, Limit, Listing, living_updates_fit }
 import ./column { Column, are_empty_where_vacant, only_sealed, stamped_membership }
 import ./entities { Entities, Entity }
 import ./query {
@@ -52,7 +52,7 @@ pub type Tracker {
   // to `despawned`, since its slot may be reused. So a reader's sleep costs no more than that.
   known: SlotSet,
   despawned: List<Entity>,
-  backlog: Backlog,
+  pub readonly backlog: Backlog,
 }
   claim @membership.map(cursor => cursor.column) == @query.present + @query.absent
   claim @watched.size == @query.watched.size
@@ -92,29 +92,32 @@ pub fn Tracker.read(
   entities: Entities,
   limit: Limit,
 ) -> LimitedReport {
-  proved require @is_valid(columns, entities)
+  proved require @is_valid(columns, entities) and @owes_consistently(entities)
+  claim @gave(result.report, limit, old self, old columns, entities)
+    and result.owed == @backlog.size()
+  claim @is_valid(columns, entities) and @owes_consistently(entities)
+  claim @has_just_run(columns, entities)
+  claim @query == old @query and only_sealed(old columns, columns)
+  claim @query.ticked_no_others(old columns, columns)
+
+  // Apart from a first run or a rescan, it looks only inside blocks that were touched.
+  claim before Query.slots_matching(_, _, block) { (old self).may_look_in(block, old columns) }
+  claim before Stamps.slots_touched(_, block, _) { (old self).may_look_in(block, old columns) }
 
   found = @find(edit columns, entities)
-  report: Report = match take found {
-    :changes(changes) => :changes(@backlog.pass(changes, limit))
-    :rescan(Rescan { removed: stopped, matching }) => {
-      removed = @backlog.settle(stopped, entity => @query.is_matching(columns, entities, entity))
-      :rescan(Rescan { removed, matching })
-    }
-  }
-
+  proof finds_what_fits(old self, found, old columns, entities)
+  report = @backlog.report(found, limit)
   LimitedReport { report, owed: @backlog.size() }
 }
 
 // Returns all that has happened since the last run, whatever is still owed from before that.
 fn Tracker.find(edit self, edit columns: [Column], entities: Entities) -> Report {
   proved require @is_valid(columns, entities)
-  claim (old self).is_due(result, old columns, entities)
+  claim (old self).should_find(result, old columns, entities) and identical(@backlog, old @backlog)
   claim @is_valid(columns, entities) and @has_just_run(columns, entities)
   claim @query == old @query and only_sealed(old columns, columns)
   claim @query.ticked_no_others(old columns, columns)
 
-  // Apart from a first run or a rescan, it looks only inside blocks that were touched.
   claim before Query.slots_matching(_, _, block) { (old self).may_look_in(block, old columns) }
   claim before Stamps.slots_touched(_, block, _) { (old self).may_look_in(block, old columns) }
 

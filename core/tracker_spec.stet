@@ -9,11 +9,16 @@ pub spec fn Tracker.wants(self, columns: [Column], entities: Entities, entity: E
 }
 
 // Whether it had them at the last run.
-pub spec fn Tracker.was_given(self, entities: Entities, entity: Entity) -> Bool {
+pub spec fn Tracker.matched_last(self, entities: Entities, entity: Entity) -> Bool {
   @despawned.has(entity) or (entities.is_alive(entity) and @known.contains(entity.slot))
 }
 
-// Whether it has had them ever since.
+// Whether the reader was given it, and hasn't since been told that it's removed.
+pub spec fn Tracker.holds(self, entities: Entities, entity: Entity) -> Bool {
+  @backlog.owes(entity).is_held(@matched_last(entities, entity))
+}
+
+// Whether it has had the right components ever since the last run.
 pub spec fn Tracker.has_kept(self, columns: [Column], entities: Entities, entity: Entity) -> Bool {
   entities.is_alive(entity)
     and @known.contains(entity.slot)
@@ -82,7 +87,7 @@ pub spec fn Tracker.is_too_old(self, columns: [Column]) -> Bool {
 
 pub spec fn Tracker.has_just_run(self, columns: [Column], entities: Entities) -> Bool {
   @progress is :following and @is_up_to_date(columns) and every entity: Entity {
-    @was_given(entities, entity) == @wants(columns, entities, entity)
+    @matched_last(entities, entity) == @wants(columns, entities, entity)
   }
 }
 
@@ -94,7 +99,7 @@ pub spec fn Tracker.has_slept(
   later_entities: Entities,
 ) -> Bool {
   @only_learned(before) and every entity: Entity {
-    @was_given(later_entities, entity) == before.was_given(entities, entity)
+    @matched_last(later_entities, entity) == before.matched_last(entities, entity)
   }
 }
 
@@ -120,16 +125,58 @@ spec fn Cursor.is_at_end_of_writes(self, columns: [Column]) -> Bool {
 
 // The report that a reader is due
 
-pub spec fn Tracker.is_due(self, report: Report, columns: [Column], entities: Entities) -> Bool {
-  needs_rescan =
-    @progress is :rescan_requested or (@progress is :following and @is_too_old(columns))
+// This is `before`, after a run that gave what it should, and left the rest owed.
+pub spec fn Tracker.gave(
+  self,
+  report: Report,
+  limit: Int,
+  before: Tracker,
+  columns: [Column],
+  entities: Entities,
+) -> Bool {
   match report {
-    :changes(changes) => not needs_rescan
-      and has_no_repeats(changes.removed)
-      and is_in_slot_order(changes.added)
-      and is_in_slot_order(changes.changed)
+    :changes(changes) => not before.needs_rescan(columns)
+      and changes.is_in_order()
+      and changes.fills(limit, @backlog.size())
+      and @backlog.put_removals_first(changes)
+      and every entity: Entity {
+        due = before.backlog.owes(entity).joined(before.news_of(entity, columns, entities))
+        due.is_split(Listing.of(changes, entity), @backlog.owes(entity))
+      }
+    :rescan(rescan) => before.needs_rescan(columns)
+      and @backlog.size() == 0
+      and has_no_repeats(rescan.removed)
+      and is_in_slot_order(rescan.matching)
+      and every entity: Entity {
+        wants = before.wants(columns, entities, entity)
+        rescan.removed.has(entity) == (before.holds(entities, entity) and not wants)
+          and rescan.matching.has(entity) == wants
+      }
+  }
+}
+
+spec fn Tracker.needs_rescan(self, columns: [Column]) -> Bool {
+  @progress is :rescan_requested or (@progress is :following and @is_too_old(columns))
+}
+
+internal spec fn Changes.is_in_order(self) -> Bool {
+  has_no_repeats(@removed) and is_in_slot_order(@added) and is_in_slot_order(@changed)
+}
+
+// It has as many entries as the limit allows, or fewer if that's all there were.
+internal spec fn Changes.fills(self, limit: Int, still_owed: Int) -> Bool {
+  size = @removed.size + @added.size + @changed.size
+  size == limit or (size < limit and still_owed == 0)
+}
+
+// What a run should find
+
+spec fn Tracker.should_find(self, report: Report, columns: [Column], entities: Entities) -> Bool {
+  match report {
+    :changes(changes) => not @needs_rescan(columns)
+      and changes.is_in_order()
       and every entity: Entity { @is_right_about(changes, entity, columns, entities) }
-    :rescan(rescan) => needs_rescan
+    :rescan(rescan) => @needs_rescan(columns)
       and has_no_repeats(rescan.removed)
       and is_in_slot_order(rescan.matching)
       and every entity: Entity { @is_right_to_rescan(rescan, entity, columns, entities) }
@@ -143,10 +190,16 @@ spec fn Tracker.is_right_about(
   columns: [Column],
   entities: Entities,
 ) -> Bool {
+  Listing.of(changes, entity) == @news_of(entity, columns, entities)
+}
+
+spec fn Tracker.news_of(self, entity: Entity, columns: [Column], entities: Entities) -> Listing {
   has_kept = @has_kept(columns, entities, entity)
-  changes.removed.has(entity) == (@was_given(entities, entity) and not has_kept)
-    and changes.added.has(entity) == (@wants(columns, entities, entity) and not has_kept)
-    and changes.changed.has(entity) == (has_kept and @is_written_at(columns, entity.slot))
+  Listing {
+    removed: @matched_last(entities, entity) and not has_kept,
+    added: @wants(columns, entities, entity) and not has_kept,
+    changed: has_kept and @is_written_at(columns, entity.slot),
+  }
 }
 
 spec fn Tracker.is_right_to_rescan(
@@ -157,7 +210,7 @@ spec fn Tracker.is_right_to_rescan(
   entities: Entities,
 ) -> Bool {
   wants = @wants(columns, entities, entity)
-  rescan.removed.has(entity) == (@was_given(entities, entity) and not wants)
+  rescan.removed.has(entity) == (@matched_last(entities, entity) and not wants)
     and rescan.matching.has(entity) == wants
 }
 
@@ -193,6 +246,26 @@ pub spec fn Tracker.is_valid(self, columns: [Column], entities: Entities) -> Boo
     and every slot: u32 { @is_valid_at(columns, entities, slot) }
 }
 
+// What's owed as added or changed matched at the last run, and what's only owed as removed didn't.
+// The reader holds at most one entity for each slot.
+pub spec fn Tracker.owes_consistently(self, entities: Entities) -> Bool {
+  (every entity: Entity {
+    owed = @backlog.owes(entity)
+    if @matched_last(entities, entity) {
+      owed.added or not owed.removed
+    } else {
+      not owed.added and not owed.changed
+    }
+  })
+    and every one: Entity {
+      every other: Entity {
+        if @holds(entities, one) and @holds(entities, other) {
+          one == other or one.slot != other.slot
+        }
+      }
+    }
+}
+
 // Wherever the stamps show no coming or going, what matched at the last run still does.
 spec fn Tracker.is_valid_at(self, columns: [Column], entities: Entities, slot: u32) -> Bool {
   is_known = @known.contains(slot)
@@ -220,6 +293,7 @@ spec fn Tracker.has_cursors_in(self, columns: [Column]) -> Bool {
 
 pub spec fn Tracker.is_new(self) -> Bool {
   @progress is :never_ran
+    and @backlog.size() == 0
     and @despawned.is_empty()
     and (every slot: u32 { not @known.contains(slot) })
     and (every cursor in @membership { cursor.since == 0 })
@@ -336,6 +410,13 @@ pub proof fn sees_what_is_written(
 }
 
 // Partway through a run
+
+proof fn finds_what_fits(tracker: Tracker, found: Report, columns: [Column], entities: Entities) {
+  require tracker.owes_consistently(entities) and tracker.should_find(found, columns, entities)
+  claim tracker.backlog.can_take(found)
+
+  if found is :changes(changes) { living_updates_fit(tracker.backlog, changes, entities) }
+}
 
 // Only what it knows of the entities has changed, and not its query or its cursors.
 spec fn Tracker.only_learned(self, before: Tracker) -> Bool {

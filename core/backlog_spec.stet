@@ -1,0 +1,152 @@
+// The words that a backlog's claims are written in. None of this is compiled.
+part of backlog
+
+// What's owed, and what's given
+
+// The lists that one entity is in, whether they're what a run found, gave or left owed.
+pub spec data Listing { removed: Bool = false, added: Bool = false, changed: Bool = false }
+
+pub spec fn Listing.of(changes: Changes, entity: Entity) -> Listing {
+  Listing {
+    removed: changes.removed.has(entity),
+    added: changes.added.has(entity),
+    changed: changes.changed.has(entity),
+  }
+}
+
+pub spec fn Backlog.owes(self, entity: Entity) -> Listing {
+  Listing.in_lines(@removals.entries, @updates.entries, entity)
+}
+
+spec fn Listing.in_lines(removals: [Entry], updates: [Entry], entity: Entity) -> Listing {
+  Listing {
+    removed: removals.has(Entry { entity, kind: :removed }),
+    added: updates.has(Entry { entity, kind: :added }),
+    changed: updates.has(Entry { entity, kind: :changed }),
+  }
+}
+
+// What's owed once a run's findings have joined it.
+pub spec fn Listing.joined(self, found: Listing) -> Listing {
+  left = if found.removed { Listing { removed: @removed or not @added } } else { self }
+  Listing {
+    removed: left.removed,
+    added: left.added or found.added,
+    changed: left.changed or (found.changed and not left.added),
+  }
+}
+
+// Each of these entries was either given or left, and not both, and there are no others.
+pub spec fn Listing.is_split(self, given: Listing, left: Listing) -> Bool {
+  Int(@removed) == Int(given.removed) + Int(left.removed)
+    and Int(@added) == Int(given.added) + Int(left.added)
+    and Int(@changed) == Int(given.changed) + Int(left.changed)
+}
+
+// Whether a reader that's owed this was given the entity, and hasn't since been told that it's
+// removed.
+pub spec fn Listing.is_held(self, matched_at_last_run: Bool) -> Bool {
+  @removed or (matched_at_last_run and not @added)
+}
+
+// This is `before`, once it has taken what a run found and given that run its report.
+pub spec fn Backlog.gave(self, report: Report, limit: Int, before: Backlog, found: Report) -> Bool {
+  match found {
+    :changes(changes) => report is :changes(given) and @passed(given, limit, before, changes)
+    :rescan(rescan) => report is :rescan(given) and @settled(given, before, rescan)
+  }
+}
+
+spec fn Backlog.passed(self, given: Changes, limit: Int, before: Backlog, found: Changes) -> Bool {
+  given.is_in_order()
+    and given.fills(limit, @size())
+    and @put_removals_first(given)
+    and every entity: Entity {
+      due = before.owes(entity).joined(Listing.of(found, entity))
+      due.is_split(Listing.of(given, entity), @owes(entity))
+    }
+}
+
+spec fn Backlog.settled(self, given: Rescan, before: Backlog, found: Rescan) -> Bool {
+  @size() == 0
+    and has_no_repeats(given.removed)
+    and given.matching == found.matching
+    and every entity: Entity {
+      is_held = before.owes(entity).is_held(found.removed.has(entity))
+      given.removed.has(entity) == (is_held and not found.matching.has(entity))
+    }
+}
+
+pub spec fn Backlog.put_removals_first(self, given: Changes) -> Bool {
+  @removals.entries.is_empty() or (given.added.is_empty() and given.changed.is_empty())
+}
+
+// What keeps two entries for one slot out of a line
+
+pub spec fn Backlog.can_take(self, found: Report) -> Bool {
+  match found {
+    :changes(changes) =>
+      changes.is_in_order() and @can_remove(changes.removed) and @can_update(changes)
+    :rescan(rescan) => @can_remove(rescan.removed)
+      and every entity in rescan.removed { not rescan.matching.has(entity) }
+  }
+}
+
+spec fn Backlog.can_remove(self, stopped: [Entity]) -> Bool {
+  has_no_repeats(stopped)
+    and (every entity in stopped { @owes(entity).added or not @owes(entity).removed })
+    and every one: Entity {
+      every other: Entity {
+        if @owes(one).is_held(stopped.has(one)) and @owes(other).is_held(stopped.has(other)) {
+          one == other or one.slot != other.slot
+        }
+      }
+    }
+}
+
+spec fn Backlog.can_update(self, found: Changes) -> Bool {
+  fit_behind(@updates.entries, found.removed, found.added, found.changed)
+}
+
+spec fn fit_behind(line: [Entry], stopped: [Entity], added: [Entity], changed: [Entity]) -> Bool {
+  (every one in added {
+    every other in changed { one.slot != other.slot }
+  })
+    and every entry in line {
+      stopped.has(entry.entity)
+        or ((every entity in added { entity.slot != entry.entity.slot })
+          and every entity in changed {
+            entity == entry.entity or entity.slot != entry.entity.slot
+          })
+    }
+}
+
+// Two entities that are both alive can't share a slot.
+pub proof fn living_updates_fit(backlog: Backlog, found: Changes, entities: Entities) {
+  require every entity: Entity {
+    (owed, news) = (backlog.owes(entity), Listing.of(found, entity))
+    stays = (owed.added or owed.changed) and not news.removed
+    (entities.is_alive(entity) or not (stays or news.added or news.changed))
+      and not (news.added and (stays or news.changed))
+  }
+
+  claim backlog.can_update(found)
+
+  prove every entry in backlog.updates.entries {
+    backlog.owes(entry.entity).added or backlog.owes(entry.entity).changed
+  }
+
+  prove every entry in backlog.updates.entries {
+    found.removed.has(entry.entity)
+      or (entities.is_alive(entry.entity) and not found.added.has(entry.entity))
+  }
+
+  prove every entity in found.added { entities.is_alive(entity) }
+  prove every entity in found.changed { entities.is_alive(entity) and not found.added.has(entity) }
+}
+
+spec fn has_rising_slots(entries: [Entry]) -> Bool {
+  every j in 0..entries.size {
+    every i in 0..j { entries[i].entity.slot < entries[j].entity.slot }
+  }
+}
