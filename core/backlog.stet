@@ -57,8 +57,13 @@ fn Backlog.pass(edit self, take found: Changes, limit: Limit) -> Changes {
   }
 
   @join_removals(found.removed)
+  spec kept = @updates.entries
   @join_updates(found.added, found.changed)
-  @give(limit)
+  proof stays_in_turn((old @updates).entries, found.removed, kept, @updates.entries)
+  spec joined = self
+  given = @give(limit)
+  proof serves_in_order(old self, found.removed, joined, given, self)
+  given
 }
 
 // Drops all that's owed, for a rescan, which has to remove what the reader holds and doesn't match.
@@ -86,6 +91,9 @@ fn Backlog.join_removals(edit self, stopped: [Entity]) {
       == ((old @updates).entries.has(entry) and not stopped.has(entry.entity))
   }
 
+  claim is_in_turn(@removals.entries, (old @removals).entries, [])
+  claim is_in_turn(@updates.entries, (old @updates).entries, [])
+
   // The reader has yet to be given an entity that's owed as added, so it has nothing to remove.
   held = stopped.filter(entity => @updates.kind_of(entity) != :added)
   push_by_slot(edit @removals, entries_of(held, :removed))
@@ -96,6 +104,7 @@ fn Backlog.join_updates(edit self, added: [Entity], changed: [Entity]) {
   proved require is_in_slot_order(added) and is_in_slot_order(changed)
   proved require fit_behind(@updates.entries, [], added, changed)
   claim identical(@removals, old @removals)
+  claim is_in_turn(@updates.entries, (old @updates).entries, [])
   claim every entity: Entity {
     @owes(entity) == (old self).owes(entity)
       .joined(Listing { added: added.has(entity), changed: changed.has(entity) })
@@ -111,7 +120,7 @@ fn Backlog.give(edit self, limit: Limit) -> Changes {
     (old self).owes(entity).is_split(Listing.of(result, entity), @owes(entity))
   }
 
-  claim @put_removals_first(result)
+  claim @served_from_front(result, old self)
 
   removals = @removals.pop_front(min(limit, @removals.size))
   updates = @updates.pop_front(min(limit - removals.size, @updates.size))
@@ -136,11 +145,14 @@ fn changes_of(removals: [Entry], take updates: List<Entry>) -> Changes {
 }
 
 fn cancel_all(edit line: Line, entities: [Entity]) {
+  claim is_in_turn(line.entries, (old line).entries, [])
   claim every entry: Entry {
     line.entries.has(entry) == ((old line).entries.has(entry) and not entities.has(entry.entity))
   }
 
+  proof is_in_its_own_turn(line.entries)
   for at, entity in entities {
+    invariant is_in_turn(line.entries, (old line).entries, [])
     invariant every entry: Entry {
       line.entries.has(entry)
         == ((old line).entries.has(entry) and not entities[..at].has(entry.entity))
@@ -160,7 +172,10 @@ fn push_by_slot(edit line: Line, take entries: List<Entry>) {
     line.entries.has(entry) == ((old line).entries.has(entry) or (old entries).has(entry))
   }
 
+  claim is_in_turn(line.entries, (old line).entries, [])
+
   entries.sort_by_int(entry => entry.entity.slot)
+  proof newcomers_go_behind(line.entries, entries)
   for at, entry in entries {
     invariant line.entries == (old line).entries + entries[..at]
 

@@ -60,7 +60,7 @@ pub spec fn Backlog.gave(self, report: Report, limit: Int, before: Backlog, foun
 spec fn Backlog.passed(self, given: Changes, limit: Int, before: Backlog, found: Changes) -> Bool {
   given.is_in_order()
     and given.fills(limit, @size())
-    and @put_removals_first(given)
+    and @served_in_order(given, before, found.removed)
     and every entity: Entity {
       due = before.owes(entity).joined(Listing.of(found, entity))
       due.is_split(Listing.of(given, entity), @owes(entity))
@@ -77,8 +77,139 @@ spec fn Backlog.settled(self, given: Rescan, before: Backlog, found: Rescan) -> 
     }
 }
 
-pub spec fn Backlog.put_removals_first(self, given: Changes) -> Bool {
+// Whose turn it is
+
+// No entry was passed over for a later one, and those that are left wait in the right order.
+pub spec fn Backlog.served_in_order(
+  self,
+  given: Changes,
+  before: Backlog,
+  stopped: [Entity],
+) -> Bool {
+  @put_removals_first(given)
+    and took_turns(given.removed, @removals.entries, before.removals.entries, [])
+    and took_turns(given.added, @updates.entries, before.updates.entries, stopped)
+    and took_turns(given.changed, @updates.entries, before.updates.entries, stopped)
+}
+
+spec fn Backlog.put_removals_first(self, given: Changes) -> Bool {
   @removals.entries.is_empty() or (given.added.is_empty() and given.changed.is_empty())
+}
+
+// An entity keeps its place in line unless it has stopped matching. Any other goes behind, by slot.
+spec fn turn_of(entity: Entity, line: [Entry], stopped: [Entity]) -> Int {
+  if line.find_where(entry => entry.entity == entity) is some(place) and not stopped.has(entity) {
+    place
+  } else {
+    line.size + entity.slot
+  }
+}
+
+spec fn is_in_turn(entries: [Entry], line: [Entry], stopped: [Entity]) -> Bool {
+  every j in 0..entries.size {
+    every i in 0..j {
+      turn_of(entries[i].entity, line, stopped) < turn_of(entries[j].entity, line, stopped)
+    }
+  }
+}
+
+spec fn took_turns(given: [Entity], left: [Entry], line: [Entry], stopped: [Entity]) -> Bool {
+  opaque
+
+  is_in_turn(left, line, stopped) and every entity in given {
+    every entry in left {
+      turn_of(entity, line, stopped) < turn_of(entry.entity, line, stopped)
+    }
+  }
+}
+
+spec fn Backlog.served_from_front(self, given: Changes, before: Backlog) -> Bool {
+  @put_removals_first(given)
+    and came_from_front(given.removed, @removals.entries, before.removals.entries)
+    and came_from_front(given.added, @updates.entries, before.updates.entries)
+    and came_from_front(given.changed, @updates.entries, before.updates.entries)
+}
+
+spec fn came_from_front(given: [Entity], left: [Entry], line: [Entry]) -> Bool {
+  count = line.size - left.size
+  count >= 0 and left == line[count..] and every entity in given {
+    any entry in line[..count] { entry.entity == entity }
+  }
+}
+
+proof fn is_in_its_own_turn(line: [Entry]) {
+  require has_distinct_slots(line)
+  claim every place, entry in line { turn_of(entry.entity, line, []) == place }
+}
+
+proof fn newcomers_go_behind(line: [Entry], newcomers: [Entry]) {
+  require has_distinct_slots(line) and has_rising_slots(newcomers)
+  require every entry in newcomers {
+    every other in line { other.entity.slot != entry.entity.slot }
+  }
+
+  claim is_in_turn(line + newcomers, line, [])
+
+  is_in_its_own_turn(line)
+  prove every entry in newcomers {
+    turn_of(entry.entity, line, []) == line.size + entry.entity.slot
+  }
+}
+
+// `kept` is a line without the entities that stopped matching, and `joined` has new ones behind
+// those.
+proof fn stays_in_turn(line: [Entry], stopped: [Entity], kept: [Entry], joined: [Entry]) {
+  require is_in_turn(kept, line, []) and is_in_turn(joined, kept, [])
+  require every entry: Entry {
+    kept.has(entry) == (line.has(entry) and not stopped.has(entry.entity))
+  }
+
+  claim is_in_turn(joined, line, stopped)
+
+  prove every entry in joined {
+    place = turn_of(entry.entity, kept, [])
+    turn = turn_of(entry.entity, line, stopped)
+    if 0 <= place < kept.size {
+      turn == turn_of(kept[place].entity, line, []) and turn < line.size
+    } else {
+      place == kept.size + entry.entity.slot and turn == line.size + entry.entity.slot
+    }
+  }
+}
+
+proof fn front_goes_first(
+  given: [Entity],
+  left: [Entry],
+  joined: [Entry],
+  line: [Entry],
+  stopped: [Entity],
+) {
+  require is_in_turn(joined, line, stopped) and came_from_front(given, left, joined)
+  claim took_turns(given, left, line, stopped)
+}
+
+proof fn serves_in_order(
+  before: Backlog,
+  stopped: [Entity],
+  joined: Backlog,
+  given: Changes,
+  after: Backlog,
+) {
+  require is_in_turn(joined.removals.entries, before.removals.entries, [])
+  require is_in_turn(joined.updates.entries, before.updates.entries, stopped)
+  require after.served_from_front(given, joined)
+  claim after.served_in_order(given, before, stopped)
+
+  front_goes_first(
+    given.removed,
+    after.removals.entries,
+    joined.removals.entries,
+    before.removals.entries,
+    [],
+  )
+  (left, updates) = (after.updates.entries, joined.updates.entries)
+  front_goes_first(given.added, left, updates, before.updates.entries, stopped)
+  front_goes_first(given.changed, left, updates, before.updates.entries, stopped)
 }
 
 // What keeps two entries for one slot out of a line

@@ -138,7 +138,11 @@ pub spec fn Tracker.gave(
     :changes(changes) => not before.needs_rescan(columns)
       and changes.is_in_order()
       and changes.fills(limit, @backlog.size())
-      and @backlog.put_removals_first(changes)
+      and (any stopped: List<Entity> {
+        @backlog.served_in_order(changes, before.backlog, stopped) and every entity: Entity {
+          stopped.has(entity) == before.news_of(entity, columns, entities).removed
+        }
+      })
       and every entity: Entity {
         due = before.backlog.owes(entity).joined(before.news_of(entity, columns, entities))
         due.is_split(Listing.of(changes, entity), @backlog.owes(entity))
