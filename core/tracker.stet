@@ -22,17 +22,18 @@ pub data LimitedReport {
   owed: Int,  // How many entries are left for later runs.
 }
 
-// The difference since the reader's last run. Handle `removed` first, since an entity that stopped
-// matching and then matched again is both removed and added.
+// The difference since the reader's last run. A limit can put an entry off to a later run's report.
+// Handle `removed` first, since an entity that stopped matching and then matched again is both
+// removed and added.
 pub data Changes {
-  removed: List<Entity> = [],  // These matched at the last run, and have stopped since.
-  added: List<Entity> = [],    // These match now, and have started to since the last run.
+  removed: List<Entity> = [],  // These were given to the reader, and have stopped matching since.
+  added: List<Entity> = [],    // These match now, and are new to the reader, or were removed first.
   changed: List<Entity> = [],  // These matched throughout, and met the conditions on change.
 }
 
 // The stamps can't say what changed, so take it that everything did.
 pub data Rescan {
-  removed: List<Entity>,   // These matched at the last run, and don't now.
+  removed: List<Entity>,   // The reader still holds these, and they don't match now.
   matching: List<Entity>,  // These are all that match now.
 }
 
