@@ -150,16 +150,7 @@ fn cancel_all(edit line: Line, entities: [Entity]) {
     line.entries.has(entry) == ((old line).entries.has(entry) and not entities.has(entry.entity))
   }
 
-  proof is_in_its_own_turn(line.entries)
-  for at, entity in entities {
-    invariant is_in_turn(line.entries, (old line).entries, [])
-    invariant every entry: Entry {
-      line.entries.has(entry)
-        == ((old line).entries.has(entry) and not entities[..at].has(entry.entity))
-    }
-
-    line.cancel(entity)
-  }
+  for entity in entities { line.cancel(entity) }
 }
 
 fn push_by_slot(edit line: Line, take entries: List<Entry>) {
@@ -175,7 +166,6 @@ fn push_by_slot(edit line: Line, take entries: List<Entry>) {
   claim is_in_turn(line.entries, (old line).entries, [])
 
   entries.sort_by_int(entry => entry.entity.slot)
-  proof newcomers_go_behind(line.entries, entries)
   for at, entry in entries {
     invariant line.entries == (old line).entries + entries[..at]
 

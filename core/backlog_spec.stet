@@ -137,25 +137,6 @@ spec fn came_from_front(given: [Entity], left: [Entry], line: [Entry]) -> Bool {
   }
 }
 
-proof fn is_in_its_own_turn(line: [Entry]) {
-  require has_distinct_slots(line)
-  claim every place, entry in line { turn_of(entry.entity, line, []) == place }
-}
-
-proof fn newcomers_go_behind(line: [Entry], newcomers: [Entry]) {
-  require has_distinct_slots(line) and has_rising_slots(newcomers)
-  require every entry in newcomers {
-    every other in line { other.entity.slot != entry.entity.slot }
-  }
-
-  claim is_in_turn(line + newcomers, line, [])
-
-  is_in_its_own_turn(line)
-  prove every entry in newcomers {
-    turn_of(entry.entity, line, []) == line.size + entry.entity.slot
-  }
-}
-
 // `kept` is a line without the entities that stopped matching, and `joined` has new ones behind
 // those.
 proof fn stays_in_turn(line: [Entry], stopped: [Entity], kept: [Entry], joined: [Entry]) {
@@ -200,16 +181,13 @@ proof fn serves_in_order(
   require after.served_from_front(given, joined)
   claim after.served_in_order(given, before, stopped)
 
-  front_goes_first(
-    given.removed,
-    after.removals.entries,
-    joined.removals.entries,
-    before.removals.entries,
-    [],
-  )
-  (left, updates) = (after.updates.entries, joined.updates.entries)
-  front_goes_first(given.added, left, updates, before.updates.entries, stopped)
-  front_goes_first(given.changed, left, updates, before.updates.entries, stopped)
+  // Each list of the report came from the front of a line that was in turn.
+  prove after.served_in_order(given, before, stopped) by {
+    (removals, updates) = (joined.removals.entries, joined.updates.entries)
+    front_goes_first(given.removed, after.removals.entries, removals, before.removals.entries, [])
+    front_goes_first(given.added, after.updates.entries, updates, before.updates.entries, stopped)
+    front_goes_first(given.changed, after.updates.entries, updates, before.updates.entries, stopped)
+  }
 }
 
 // What keeps two entries for one slot out of a line
@@ -262,15 +240,6 @@ pub proof fn living_updates_fit(backlog: Backlog, found: Changes, entities: Enti
   }
 
   claim backlog.can_update(found)
-
-  prove every entry in backlog.updates.entries {
-    backlog.owes(entry.entity).added or backlog.owes(entry.entity).changed
-  }
-
-  prove every entry in backlog.updates.entries {
-    found.removed.has(entry.entity)
-      or (entities.is_alive(entry.entity) and not found.added.has(entry.entity))
-  }
 
   prove every entity in found.added { entities.is_alive(entity) }
   prove every entity in found.changed { entities.is_alive(entity) and not found.added.has(entity) }

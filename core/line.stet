@@ -76,7 +76,6 @@ pub fn Line.pop_front(edit self, count: Size) -> List<Entry> {
 
   var popped = List<Entry>()
   while popped.size < count and @front is some(slot) {
-    invariant popped.size <= count
     invariant popped == (old @entries)[..popped.size] and @entries == (old @entries)[popped.size..]
 
     popped.push(@unlink(slot, proof_only(0)))
@@ -162,9 +161,5 @@ proof fn stays_linked(line: Line, links: Pages<Link>, gone: Int) {
         and link.behind == slot_at(line.entries, if at == gone - 1 { at + 2 } else { at + 1 }))
   }
 
-  claim every at in 0..line.entries.size - 1 {
-    is_linked_at(links, line.entries.without(gone), at)
-  } by {
-    cases at < gone
-  }
+  claim every at in 0..line.entries.size - 1 { is_linked_at(links, line.entries.without(gone), at) }
 }
