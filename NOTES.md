@@ -14,18 +14,20 @@ None.
 6. A run doesn't look inside a block that nothing has touched.
 7. A component can only be edited during a call that stamps it, in the table's own world.
 8. Whatever the limits, nothing is lost, made up or told twice, and what's owed never expires.
-   Whenever nothing is owed, a copy kept from the reports is as up to date as one kept with no limits.
+   Whenever nothing is owed, a copy kept from the reports is as up to date as one kept with no
+   limits.
 9. Apart from a rescan, no report exceeds its limit, and no entry is passed over for a later one in
    its line, however busy the world is.
-10. A limited run's time goes by what it gives and what's newly touched, and not by how much is owed.
-    Working off a million entities, 100 a run, takes under a second in all.
-11. What's kept for a reader stays in proportion to the world's slots, however long it lags. A reader
-    that never gives a limit doesn't pay for limits in time or memory.
+10. A limited run's time goes by what it gives and what's newly touched, and not by how much is
+    owed. Working off a million entities, 100 a run, takes under a second in all.
+11. What's kept for a reader stays in proportion to the world's slots, however long it lags. A
+    reader that never gives a limit doesn't pay for limits in time or memory.
 
 ## Other rules
 - A report is the difference between two runs and not a history. Several edits are one change, and a
   reader doesn't hear of an entity that came and went between two of its runs.
-- "Position changed and shape present" reports an entity that gains a shape without moving, as added.
+- "Position changed and shape present" reports an entity that gains a shape without moving, as
+  added.
 - A routine's next run finds its own edits.
 - Reports need no acknowledgment. An entry counts as seen once a run has returned it, even if the
   routine then fails, and a rescan doesn't repeat a removal.
@@ -40,4 +42,5 @@ None.
   then count toward its reader's sleep as a table's additions and removals do.
 - Reading with an unregistered reader fails, and no later reader takes over its identity.
 - A negative limit is the caller's mistake, and panics.
-- A world has 2^32 slots, and a slot is retired after 2^31 entities. `spawn` fails when none is left.
+- A world has 2^32 slots, and a slot is retired after 2^31 entities. `spawn` fails when none is
+  left.
