@@ -5,7 +5,8 @@ None.
 
 ## Rules that must always hold
 1. A reader never misses a change, even when the counter wraps. If it has slept too long for the
-   stamps to tell, it's told to rescan.
+   stamps to tell, it's told to rescan. An edit that names it as author isn't a change for it, and
+   never hides another edit of that component, whether that came before or after.
 2. A reader is given only what changed since its own last run or is still owed to it, and isn't told
    to rescan unless it slept too long or asked to.
 3. A removal is remembered until every reader that knew the entity has seen it.
@@ -22,19 +23,33 @@ None.
     owed. Working off a million entities, 100 a run, takes under a second in all.
 11. What's kept for a reader stays in proportion to the world's slots, however long it lags. A
     reader that never gives a limit doesn't pay for limits in time or memory.
+12. No edit comes back to its author as a change. It meets none of the author's conditions on
+    change, with or without a limit, but the author is told if it makes an entity start or stop
+    matching.
+13. Naming an author makes no difference to any other reader's reports, or to when any reader's
+    rescan comes and what it lists. A program that names none doesn't pay for authors in time or
+    memory.
 
 ## Other rules
 - A report is the difference between two runs and not a history. Several edits are one change, and a
   reader doesn't hear of an entity that came and went between two of its runs.
 - "Position changed and shape present" reports an entity that gains a shape without moving, as
   added.
-- A routine's next run finds its own edits.
+- A routine's next run finds those of its own edits that don't name it as author.
+- Any registered reader can be the author of a set or an edit in place, in any table. Spawns,
+  despawns and removals of components take no author.
+- An entry that's owed to a reader stays owed, in its place, if the reader edits that entity as
+  author.
+- An author that's unregistered or from another world fails the call with `Unregistered`, and
+  nothing is edited. That comes before the answer for an entity that's gone or has no such
+  component, and after the panic for a table that's out of step with its world.
 - Reports need no acknowledgment. An entry counts as seen once a run has returned it, even if the
   routine then fails, and a rescan doesn't repeat a removal.
 - The package asks its users to grant `Random`, so as to refuse another world's tables and readers.
 - A table from a copy of the world that made the same edits with other values isn't refused.
 - An entity from another world isn't refused. It names whichever has the same slot and generation.
-- `set` and `change` count as a change even if the value ends up the same, or the closure fails.
+- `set` and `change` count as a change even if the value ends up the same, or the closure fails. So do
+  `set_as` and `change_as`, for every reader but the author.
 - `added`, `changed` and `matching` are in the order of their slots. `removed` is in no set order.
 - An `:any_changed` with no tables is never met, so its reader hears only of additions and removals.
 - A reader that has never run isn't told to rescan, however long ago it was registered.
