@@ -58,9 +58,9 @@ pub fn SlotSet.remove(edit self, slot: u32) -> Bool {
   true
 }
 
-fn block_of(slot: u32) -> Size { Int(slot) / slots_per_block }
+pub fn block_of(slot: u32) -> Size { Int(slot) / slots_per_block }
 
-fn bit_of(slot: u32) -> u64 { u64(1) << (Int(slot) % slots_per_block) }
+pub fn bit_of(slot: u32) -> u64 { u64(1) << (Int(slot) % slots_per_block) }
 
 pub spec fn SlotSet.contains(self, slot: u32) -> Bool {
   opaque
