@@ -206,7 +206,7 @@ pub fn World.register(edit self, conditions: [Condition]) -> Reader uses Random 
     and added.is_new()
     and asks_for(added.query, conditions)
 
-  tracker = Tracker.new(@query_of(conditions))
+  tracker = Tracker.new(@next_reader_id, @query_of(conditions))
   reader = Reader { id: @next_reader_id, tag: new_tag() }
   @next_reader_id += 1
   @trackers[reader] = tracker
@@ -223,7 +223,7 @@ pub fn World.unregister(edit self, reader: Reader) -> ignorable Bool {
 
 // Starts a reader's run, and returns what has happened since its last one, along with all that it's
 // still owed. The routine is free to change the world as it goes through the report, and hears of
-// those changes on its next run.
+// those changes on its next run, apart from edits that name it as author.
 pub fn World.read(edit self, reader: Reader) -> Report fails Unregistered {
   claim @follows(old self, :read(reader)) and @has_same_contents(old self)
   claim fails == not (old @trackers).has(reader)
@@ -305,12 +305,24 @@ fn World.column_of(self, id: TableId) -> Size {
   id.column
 }
 
-inline fn World.write(edit self, id: TableId, entity: Entity) {
+fn World.check_registered(self, reader: Reader) fails Unregistered {
+  if not @trackers.has(reader) { fail Unregistered {} }
+}
+
+inline fn World.write(edit self, id: TableId, entity: Entity, author: Reader?) {
   proved require @is_alive(entity)
+  proved require if author is some(reader) { @trackers.has(reader) }
   proved require id.column < @ledgers.size and not @ledgers[id.column].orphans.has(entity.slot)
   claim @wrote(old self, id, entity) and @has(id, entity)
 
-  @columns[id.column].write(entity.slot)
+  owner = if author is some(reader)
+      and @trackers[reader].may_own(@columns, id.column, entity.slot) {
+    some(reader.id)
+  } else {
+    none
+  }
+
+  @columns[id.column].write(entity.slot, owner)
   proof all_stay_valid(old self, @columns, @entities)
 }
 
@@ -380,8 +392,32 @@ pub inline fn Table.change<T: Owned, E>(
 
   claim @keeps_values(old self, world, but: entity)
 
+  @change_with(edit world, none, entity, update)
+}
+
+// As `change`, but the edit meets none of its author's conditions on change. For every other reader
+// it's an ordinary edit. If the author isn't registered, it fails and edits nothing.
+pub inline fn Table.change_as<T: Owned, E>(
+  edit self,
+  edit world: World,
+  author: Reader,
+  entity: Entity,
+  update: fn(edit T) fails E,
+) -> ignorable Bool fails Unregistered | E {
+  @check_world(world)
+  world.check_registered(author)
+  @change_with(edit world, author, entity, update)
+}
+
+inline fn Table.change_with<T: Owned, E>(
+  edit self,
+  edit world: World,
+  author: Reader?,
+  entity: Entity,
+  update: fn(edit T) fails E,
+) -> Bool fails E {
   if not @has(world, entity) { return false }
-  world.write(@id, entity)
+  world.write(@id, entity, author)
   @note_edit(edit world, :wrote(entity))
   update(edit @stored(entity))
   true
@@ -399,13 +435,33 @@ pub fn Table.set(edit self, edit world: World, entity: Entity, take component: T
   claim if succeeds { identical(@value_of(entity), some(component)) }
   claim @keeps_values(old self, world, but: entity)
 
+  @set_with(edit world, none, entity, component)
+}
+
+// As `set`, but the edit meets none of its author's conditions on change. The author is still told
+// if the entity starts or stops matching, and for every other reader it's an ordinary edit. If the
+// author isn't registered, it fails and edits nothing.
+pub fn Table.set_as(edit self, edit world: World, author: Reader, entity: Entity, take component: T)
+    fails Unregistered | Despawned {
+  @check_world(world)
+  world.check_registered(author)
+  @set_with(edit world, author, entity, component)
+}
+
+inline fn Table.set_with(
+  edit self,
+  edit world: World,
+  author: Reader?,
+  entity: Entity,
+  take component: T,
+) fails Despawned {
   @check_world(world)
   if not world.is_alive(entity) { fail Despawned { entity } }
 
   // This has to come first, since the slot may be an orphan's.
   @drop_despawned(edit world)
   @components.put(entity.slot, component)
-  world.write(@id, entity)
+  world.write(@id, entity, author)
   @note_edit(edit world, :wrote(entity))
 }
 

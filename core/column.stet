@@ -1,6 +1,7 @@
 // All that a world knows about a table: which slots have a component, and when that last changed.
 // The components themselves are elsewhere, so a world can keep its columns in one list.
 import ./entities { Entities }
+import ./own_edits { OwnEdits, ReaderId }
 import ./slot_set { SlotSet }
 import ./stamps { Stamps, Tick }
 
@@ -10,20 +11,30 @@ pub type Column {
   pub readonly present: SlotSet,
   pub readonly writes: Stamps,      // Additions, edits and removals.
   pub readonly membership: Stamps,  // Additions and removals.
+  pub readonly own_edits: OwnEdits,
 }
 
 pub fn Column.new() -> Column {
   claim every slot: u32 { not result.has(slot) }
 
-  Column { present: SlotSet.new(), writes: Stamps.new(), membership: Stamps.new() }
+  Column {
+    present: SlotSet.new(),
+    writes: Stamps.new(),
+    membership: Stamps.new(),
+    own_edits: OwnEdits.new(),
+  }
 }
 
-// Records an addition, or an edit if the slot already has a component.
-pub fn Column.write(edit self, slot: u32) {
+// Records an addition, or an edit if the slot already has a component. It's news to every reader
+// but its `owner`. It's stamped all the same, so an owner makes no difference to when the stamps
+// tick.
+pub fn Column.write(edit self, slot: u32, owner: ReaderId? = none) {
   claim @has(slot) and @follows(old self, written: slot)
 
   @writes.touch(slot)
   if @present.add(slot) { @membership.touch(slot) }
+  @own_edits.remove(slot)
+  if owner is some(reader) { @own_edits.add(slot, reader) }
 }
 
 // Records a removal. Returns false, and records nothing, if the slot has no component.
@@ -33,7 +44,13 @@ pub fn Column.remove(edit self, slot: u32) -> Bool {
   if not @present.remove(slot) { return false }
   @writes.touch(slot)
   @membership.touch(slot)
+  @own_edits.remove(slot)
   true
+}
+
+// Returns the slots of a block that were written after a tick, apart from a reader's own.
+pub fn Column.slots_written(self, block: Size, since: Tick, reader: ReaderId) -> u64 {
+  @writes.slots_touched(block, since) & ~@own_edits.block(block, reader)
 }
 
 pub fn Column.seal_writes(edit self) -> Tick {

@@ -7,10 +7,11 @@ import masks
 import ./backlog { Backlog, Limit, Listing, living_updates_fit }
 import ./column { Column, are_empty_where_vacant, only_sealed, stamped_membership }
 import ./entities { Entities, Entity }
+import ./own_edits { ReaderId }
 import ./query {
   Query, collect, has_no_repeats, has_none_in_block, is_in_order_below, is_in_slot_order,
 }
-import ./slot_set { SlotSet }
+import ./slot_set { SlotSet, bit_of, block_of }
 import ./stamps { Stamps, Tick, blocks_per_region, slots_per_block, slots_per_region }
 
 // What a reader is told at the start of a run.
@@ -43,6 +44,7 @@ type Cursor { column: Size, since: Tick = 0 }
 pub type Progress = never_ran | following | rescan_requested
 
 pub type Tracker {
+  pub readonly id: ReaderId,
   pub readonly query: Query,
   pub readonly progress: Progress,
   // A cursor in the membership stamps of each column that has to be present or absent.
@@ -61,10 +63,11 @@ pub type Tracker {
     at < @query.watched.size and group.map(cursor => cursor.column) == @query.watched[at]
   }
 
-pub fn Tracker.new(take query: Query) -> Tracker {
-  claim result.query == query and result.is_new()
+pub fn Tracker.new(id: ReaderId, take query: Query) -> Tracker {
+  claim result.id == id and result.query == query and result.is_new()
 
   Tracker {
+    id,
     progress: :never_ran,
     membership: (query.present + query.absent).map(column => Cursor { column }),
     watched: query.watched.map(group => group.map(column => Cursor { column })),
@@ -85,6 +88,22 @@ pub fn Tracker.request_rescan(edit self) {
   claim @noted_request(old self)
 
   @progress = :rescan_requested
+}
+
+// Whether the reader should own a slot that it's about to edit as author. A slot has only one
+// stamp, so if a write is already waiting to be found there, owning the slot would hide that too.
+pub fn Tracker.may_own(self, columns: [Column], column: Size, slot: u32) -> Bool {
+  proved require column < columns.size
+
+  @query.watched.any(group => group.has(column)) and @watched.all(group => {
+    group.all(cursor => cursor.column != column or @has_seen(columns[column], cursor.since, slot))
+  })
+}
+
+// The stamps can't tell for a reader that has overslept, but its next run won't go by them.
+fn Tracker.has_seen(self, column: Column, since: Tick, slot: u32) -> Bool {
+  column.writes.remembers(since)
+    and column.slots_written(block_of(slot), since, @id) & bit_of(slot) == 0
 }
 
 pub fn Tracker.read(
@@ -231,7 +250,7 @@ fn Tracker.blocks_to_visit(self, columns: [Column], region: Size) -> u64 {
   }
 
   @came_or_went(columns, (stamps, since) => stamps.blocks_touched(region, since))
-    | @written(columns, (stamps, since) => stamps.blocks_touched(region, since))
+    | @written(columns, (column, since) => column.writes.blocks_touched(region, since))
 }
 
 fn Tracker.follow_block(
@@ -287,7 +306,7 @@ fn Tracker.follow_block(
   if before | now == 0 { return }
 
   came_or_went = @came_or_went(columns, (stamps, since) => stamps.slots_touched(block, since))
-  written = @written(columns, (stamps, since) => stamps.slots_touched(block, since))
+  written = @written(columns, (column, since) => column.slots_written(block, since, @id))
 
   collect(edit changes.removed, entities, block, before & came_or_went)
   collect(edit changes.added, entities, block, now & came_or_went)
@@ -314,14 +333,12 @@ fn Tracker.came_or_went(self, columns: [Column], touched: fn(Stamps, Tick) -> u6
 }
 
 // A bit is set where every watched group had a write. A query that watches nothing sees no writes.
-fn Tracker.written(self, columns: [Column], touched: fn(Stamps, Tick) -> u64) -> u64 {
+fn Tracker.written(self, columns: [Column], touched: fn(Column, Tick) -> u64) -> u64 {
   proved require @has_cursors_in(columns)
   claim every k in 0..64 {
     has_bit(result, k)
       == (not @watched.is_empty() and every group in @watched {
-        any cursor in group {
-          has_bit(touched(columns[cursor.column].writes, cursor.since), k)
-        }
+        any cursor in group { has_bit(touched(columns[cursor.column], cursor.since), k) }
       })
   }
 
@@ -331,9 +348,7 @@ fn Tracker.written(self, columns: [Column], touched: fn(Stamps, Tick) -> u64) ->
   for at, group in @watched {
     invariant every k in 0..64 {
       has_bit(in_all, k) == every earlier in @watched[..at] {
-        any cursor in earlier {
-          has_bit(touched(columns[cursor.column].writes, cursor.since), k)
-        }
+        any cursor in earlier { has_bit(touched(columns[cursor.column], cursor.since), k) }
       }
     }
 
@@ -343,16 +358,15 @@ fn Tracker.written(self, columns: [Column], touched: fn(Stamps, Tick) -> u64) ->
   in_all
 }
 
-fn written_in_any(group: [Cursor], columns: [Column], touched: fn(Stamps, Tick) -> u64) -> u64 {
+fn written_in_any(group: [Cursor], columns: [Column], touched: fn(Column, Tick) -> u64) -> u64 {
   proved require every cursor in group { cursor.column < columns.size }
   claim every k in 0..64 {
-    has_bit(result, k) == any cursor in group {
-      has_bit(touched(columns[cursor.column].writes, cursor.since), k)
-    }
+    has_bit(result, k)
+      == any cursor in group { has_bit(touched(columns[cursor.column], cursor.since), k) }
   }
 
   var mask: u64 = 0
-  for cursor in group { mask |= touched(columns[cursor.column].writes, cursor.since) }
+  for cursor in group { mask |= touched(columns[cursor.column], cursor.since) }
   mask
 }
 

@@ -14,7 +14,7 @@ fn full_world() -> (Entities, List<Column>) {
 test "a run visits only the blocks in which something that it asks about happened" {
   (entities, full_columns) = full_world()
   var columns = full_columns
-  var tracker = Tracker.new(Query { present: [0, 1, 2], absent: [], watched: [[0], [1]] })
+  var tracker = Tracker.new(0, Query { present: [0, 1, 2], absent: [], watched: [[0], [1]] })
   _ = tracker.read(edit columns, entities, no_limit)
   expect [0, 1, 2].all(region => tracker.blocks_to_visit(columns, region) == 0)
 
@@ -29,7 +29,7 @@ test "a run visits only the blocks in which something that it asks about happene
 test "a run doesn't look inside a block that nothing has touched" {
   (entities, full_columns) = full_world()
   var columns = full_columns
-  var tracker = Tracker.new(Query { present: [0], absent: [], watched: [[0]] })
+  var tracker = Tracker.new(0, Query { present: [0], absent: [], watched: [[0]] })
   _ = tracker.read(edit columns, entities, no_limit)
 
   // Looking inside a block brings what's known of it up to date, so forgetting it all shows where
@@ -44,7 +44,7 @@ test "a run doesn't look inside a block that nothing has touched" {
 
 test "a sleeping reader holds only the removals that it needs, and lets go once it has seen them" {
   var entities = Entities.new(), columns = List.filled(1, Column.new())
-  var tracker = Tracker.new(Query { present: [0], absent: [], watched: [] })
+  var tracker = Tracker.new(0, Query { present: [0], absent: [], watched: [] })
   for round in 0..100 {
     entity = entities.spawn()
     columns[0].write(entity.slot)

@@ -4,13 +4,16 @@ import tasks
 import ticks { Changes, Entity, Table, Unregistered, World }
 import ./scene { Scene }
 
-type Edit = set | change | remove | drop_despawned
+type Edit = set | set_as | change | change_as | remove | drop_despawned
 type Call = has | get | modify(Edit)
 
 fn modify(edit xs: Table<Int>, edit world: World, entity: Entity, how: Edit) {
+  author = world.register([])
   match how {
     :set => xs.set(edit world, entity, 2)
+    :set_as => xs.set_as(edit world, author, entity, 2)
     :change => xs.change(edit world, entity, (edit x) => x = 2)
+    :change_as => xs.change_as(edit world, author, entity, (edit x) => x = 2)
     :remove => _ = xs.remove(edit world, entity)
     :drop_despawned => xs.drop_despawned(edit world)
   }
@@ -22,7 +25,9 @@ fn expect_refused(xs: Table<Int>, world: World, entity: Entity) {
     Call.has,
     :get,
     :modify(:set),
+    :modify(:set_as),
     :modify(:change),
+    :modify(:change_as),
     :modify(:remove),
     :modify(:drop_despawned),
   )
