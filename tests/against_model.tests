@@ -17,6 +17,8 @@ type Step =
   | despawn(Actor)
   | set(Actor, Kind)
   | change(Actor, Kind)
+  | set_as(u8, Actor, Kind)
+  | change_as(u8, Actor, Kind)
   | remove(Actor, Kind)
   | register(Rules)
   | read(u8)
@@ -56,6 +58,8 @@ fn Pair.apply(edit self, step: Step) {
     :despawn(actor) => expect @world.despawn(@actors[actor]) == @model.despawn(@actors[actor])
     :set(actor, kind) => @set(@actors[actor], kind)
     :change(actor, kind) => @change(@actors[actor], kind)
+    :set_as(pick, actor, kind) => @set(@actors[actor], kind, Int(pick) % @readers.size)
+    :change_as(pick, actor, kind) => @change(@actors[actor], kind, Int(pick) % @readers.size)
     :remove(actor, kind) => {
       entity = @actors[actor]
       expect @tables[kind].remove(edit @world, entity) == @model.remove(entity, kind)
@@ -73,20 +77,33 @@ fn Pair.apply(edit self, step: Step) {
   }
 }
 
-fn Pair.set(edit self, entity: Entity, kind: Kind) {
+fn Pair.set(edit self, entity: Entity, kind: Kind, author: Size? = none) {
   if @model.alive.has(entity) {
-    @tables[kind].set(edit @world, entity, @next_value)
-    @model.set(entity, kind, @next_value)
+    @set_in_world(entity, kind, author)
+    @model.set(entity, kind, @next_value, author)
   } else {
-    expect @tables[kind].set(edit @world, entity, @next_value) fails Despawned { .. }
+    expect @set_in_world(entity, kind, author) fails Despawned { .. }
   }
 }
 
-fn Pair.change(edit self, entity: Entity, kind: Kind) {
+fn Pair.set_in_world(edit self, entity: Entity, kind: Kind, author: Size?) {
+  if author is some(index) {
+    @tables[kind].set_as(edit @world, @readers[index], entity, @next_value)
+  } else {
+    @tables[kind].set(edit @world, entity, @next_value)
+  }
+}
+
+fn Pair.change(edit self, entity: Entity, kind: Kind, author: Size? = none) {
   expect @tables[kind].get(@world, entity) == @model.components.get((entity, kind))
-  was_there = @tables[kind].change(edit @world, entity, (edit value) => value = @next_value)
+  was_there = if author is some(index) {
+    @tables[kind].change_as(edit @world, @readers[index], entity, (edit x) => x = @next_value)
+  } else {
+    @tables[kind].change(edit @world, entity, (edit x) => x = @next_value)
+  }
+
   expect was_there == @model.components.has((entity, kind))
-  if was_there { @model.set(entity, kind, @next_value) }
+  if was_there { @model.set(entity, kind, @next_value, author) }
 }
 
 fn Pair.condition(self, rule: Rule) -> Condition {
@@ -135,6 +152,15 @@ fn random_edit(edit rng: random.Rng) -> Step {
   }
 }
 
+fn random_run(edit rng: random.Rng) -> Step {
+  pick = u8(rng.below(4))
+  match rng.below(20) {
+    0 => :request_rescan(pick)
+    1 => :read(pick)
+    else => :read_at_most(pick, rng.below(3))
+  }
+}
+
 test "any steps give the model's reports" (rules: Rules, steps: List<Step>) {
   var pair = Pair.new()
   pair.apply(:register(rules))
@@ -168,12 +194,36 @@ test "readers that lag behind a busy world get the model's reports" (
   for rules in queries { pair.apply(:register(rules)) }
   for _ in 0..150 {
     for _ in 0..3 { pair.apply(random_edit(edit rng)) }
-    pick = u8(rng.below(4))
-    pair.apply(match rng.below(20) {
-      0 => :request_rescan(pick)
-      1 => :read(pick)
-      else => :read_at_most(pick, rng.below(3))
-    })
+    pair.apply(random_run(edit rng))
+  }
+
+  pair.compare_everything()
+}
+
+// Has a step name an author, if it's one that can.
+fn Step.authored(self, pick: u8) -> Step {
+  match self {
+    :set(actor, kind) => :set_as(pick, actor, kind)
+    :change(actor, kind) => :change_as(pick, actor, kind)
+    else => self
+  }
+}
+
+test "authors that edit the same entities get the model's reports" (
+  queries: [Rules; 2],
+  seed: u32,
+) {
+  var pair = Pair.new(), rng = random.new(seed)
+  pair.apply(:register([:changed(0)]))
+  pair.apply(:register([:any_changed([0, 1])]))
+  for rules in queries { pair.apply(:register(rules)) }
+  for _ in 0..150 {
+    for _ in 0..rng.below(6) {
+      step = random_edit(edit rng)
+      pair.apply(if rng.below(4) == 0 { step } else { step.authored(u8(rng.below(4))) })
+    }
+
+    pair.apply(random_run(edit rng))
   }
 
   pair.compare_everything()
@@ -215,6 +265,7 @@ test "the reports are the model's as the counters wrap" {
   set_time_limit(120s)
 
   var pair = Pair.new(), rng = random.new(1)
+  has_authors = each(false, true)
   pair.apply(:register([:changed(0)]))
   for _ in 0..3 { pair.apply(:register([:changed(0), :absent(1)])) }
   for frame in 0..=140_000 {
@@ -222,6 +273,10 @@ test "the reports are the model's as the counters wrap" {
     if frame % 4000 == 0 { pair.apply(random_edit(edit rng)) }
     if not pair.model.alive.has(pair.actors[1]) { pair.apply(:respawn(1)) }
     pair.apply(:set(1, 0))
+    if has_authors and frame % 1000 == 0 {
+      for index in 0..4 { pair.apply(:set_as(u8(index), index + 2, 0)) }
+    }
+
     for index, period in [1, 7000, 60_000, 65_536] {
       if frame % period == 0 { pair.compare_reports(index) }
     }

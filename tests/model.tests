@@ -55,10 +55,11 @@ pub fn Model.despawn(edit self, entity: Entity) -> Bool {
   true
 }
 
-pub fn Model.set(edit self, entity: Entity, kind: Kind, value: Int) {
+// An author is the position of a routine.
+pub fn Model.set(edit self, entity: Entity, kind: Kind, value: Int, author: Size?) {
   is_new = not @components.has((entity, kind))
   @components[(entity, kind)] = value
-  @note(:writes(kind), entity)
+  @note(:writes(kind), entity, author)
   if is_new { @note(:membership(kind), entity) }
 }
 
@@ -69,13 +70,13 @@ pub fn Model.remove(edit self, entity: Entity, kind: Kind) -> Int? {
   value
 }
 
-fn Model.note(edit self, activity: Activity, entity: Entity) {
+fn Model.note(edit self, activity: Activity, entity: Entity, author: Size? = none) {
   is_tick = @unread.add(activity)
   for index in 0..@routines.size {
     is_match = @matches(@routines[index].rules, entity)
     edit routine = @routines[index]
     if is_tick { routine.ticks_slept.increment(activity) }
-    if activity is :writes(kind) { routine.written.add((entity, kind)) }
+    if activity is :writes(kind) and index != author { routine.written.add((entity, kind)) }
     if not is_match { routine.interrupted.add(entity) }
   }
 }
