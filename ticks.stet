@@ -315,14 +315,12 @@ inline fn World.write(edit self, id: TableId, entity: Entity, author: Reader?) {
   proved require id.column < @ledgers.size and not @ledgers[id.column].orphans.has(entity.slot)
   claim @wrote(old self, id, entity) and @has(id, entity)
 
-  owner = if author is some(reader)
-      and @trackers[reader].may_own(@columns, id.column, entity.slot) {
-    some(reader.id)
+  if author is some(reader) and @trackers[reader].may_own(@columns, id.column, entity.slot) {
+    @columns[id.column].write_own(entity.slot, reader.id)
   } else {
-    none
+    @columns[id.column].write(entity.slot)
   }
 
-  @columns[id.column].write(entity.slot, owner)
   proof all_stay_valid(old self, @columns, @entities)
 }
 

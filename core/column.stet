@@ -25,16 +25,20 @@ pub fn Column.new() -> Column {
   }
 }
 
-// Records an addition, or an edit if the slot already has a component. It's news to every reader
-// but its `owner`. It's stamped all the same, so an owner makes no difference to when the stamps
-// tick.
-pub fn Column.write(edit self, slot: u32, owner: ReaderId? = none) {
+// Records an addition, or an edit if the slot already has a component.
+pub fn Column.write(edit self, slot: u32) {
   claim @has(slot) and @follows(old self, written: slot)
 
   @writes.touch(slot)
   if @present.add(slot) { @membership.touch(slot) }
   @own_edits.remove(slot)
-  if owner is some(reader) { @own_edits.add(slot, reader) }
+}
+
+// As `write`, but it isn't news to its owner. It's stamped all the same, so an owner makes no
+// difference to when the stamps tick.
+pub fn Column.write_own(edit self, slot: u32, owner: ReaderId) {
+  @write(slot)
+  @own_edits.add(slot, owner)
 }
 
 // Records a removal. Returns false, and records nothing, if the slot has no component.

@@ -2,6 +2,7 @@
 // reader's own edits. For any other reader the last write is news, so a slot has at most one owner.
 //
 // It holds no ticks, and allocates nothing until a slot has an owner.
+import hint
 import ./slot_set { bit_of, block_of }
 
 // No two readers of a world ever have the same one.
@@ -37,7 +38,12 @@ pub fn OwnEdits.add(edit self, slot: u32, owner: ReaderId) {
 
 // Leaves a slot with no owner.
 pub fn OwnEdits.remove(edit self, slot: u32) {
-  edit shares = @blocks.get(block_of(slot)) else return
+  if block_of(slot) < @blocks.size { remove_from(edit @blocks[block_of(slot)], slot) }
+}
+
+fn remove_from(edit shares: List<Share>, slot: u32) {
+  hint.no_inline()  // Inlined, this slows every write, even in a program that names no author.
+
   for edit share in shares { share.slots &= ~bit_of(slot) }
 
   // This keeps a block to 64 shares, however many readers come and go.
