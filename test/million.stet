@@ -62,6 +62,27 @@ fn Game.time_backlog(edit self, reader: Reader, title: Str, expected: Changes) {
   if all != expected { panic("wrong reports of {title}") }
 }
 
+// An author edits every entity twice, after one of them was moved by someone else.
+fn Game.time_own_edits(edit self, other: Reader) {
+  author = @world.register([:changed(@positions.id)])
+  crowd = @changes(author).added
+  @positions.set(edit @world, crowd[0], 1)
+
+  start = Clock.monotonic()
+  for entity in crowd { @positions.set_as(edit @world, author, entity, 2) }
+  for entity in crowd {
+    @positions.change_as(edit @world, author, entity, (edit x) => x += 1)
+  }
+
+  middle = Clock.monotonic()
+  if @changes(author) != (Changes { changed: [crowd[0]] }) { panic("wrong report to the author") }
+  Console.print(
+    "two million own edits: {middle - start} to make, {Clock.monotonic() - middle} to skip"
+  )
+  if @changes(other) != (Changes { changed: crowd }) { panic("wrong report of an author's edits") }
+  @world.unregister(author)
+}
+
 fn Game.time_limits(edit self) {
   reader = @world.register([:changed(@positions.id)])
   crowd = @world.matching([])
@@ -114,5 +135,6 @@ fn main() {
     panic("wrong report of reused slots")
   }
 
+  game.time_own_edits(reader)
   game.time_limits()
 }
