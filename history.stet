@@ -9,7 +9,8 @@ internal spec data History {
   other_runs: Int = 0,
   matched_then: Bool = false,
   matched_throughout: Bool = false,
-  written: SpecSet<Size> = SpecSet<Size>(),  // The columns in which the entity was written.
+  // The columns in which the entity was written, by a call that didn't name the reader as author.
+  written: SpecSet<Size> = SpecSet<Size>(),
   owed: Listing = Listing {},
 }
 
@@ -33,7 +34,7 @@ internal spec fn History.after(
     }
     :read(_) => History { ..next, other_runs: @other_runs + 1 }
     :request_rescan(asker) if asker == reader => History { ..next, asked_for_rescan: true }
-    :write(id, written) if written == entity => History {
+    :write(id, written, author) if written == entity and author != reader => History {
       ..next,
       written: @written.with_key(id.column),
     }
@@ -161,7 +162,44 @@ internal proof fn history_is_kept(
     keeps_what_matches(
       earlier, before.columns, before.entities, tracker, after.columns, after.entities, entity,
     )
+    if history.matched_throughout and after.matches(conditions, entity) {
+      writes_are_kept(before, after, call, history.written, reader, entity)
+    }
   }
+}
+
+proof fn writes_are_kept(
+  before: World,
+  after: World,
+  call: Call,
+  written: SpecSet<Size>,
+  reader: Reader,
+  entity: Entity,
+) {
+  require before.trackers.get(reader) is some(tracker)
+    and tracker.has_missed_just(written, before.columns, entity.slot)
+  require after.stamped_writes(before, call) and stamped_membership(before.columns, after.columns)
+  require before.is_alive(entity) and after.is_alive(entity)
+  claim before.trackers[reader].has_missed_just(
+    if call is :write(id, edited, author) and edited == entity and author != reader {
+      written.with_key(id.column)
+    } else {
+      written
+    },
+    after.columns,
+    entity.slot,
+  )
+
+  column = if call is :write(id, edited, _) and edited == entity { some(id.column) } else { none }
+  misses_all_but_its_own(
+    before.trackers[reader],
+    written,
+    before.columns,
+    after.columns,
+    entity.slot,
+    column,
+    call.is_by(reader),
+  )
 }
 
 internal proof fn history_is_told(
@@ -188,7 +226,7 @@ internal proof fn history_is_told(
   tracker = world.trackers[reader]
   matches_as_asked(world, tracker.query, conditions)
   changes_as_asked(tracker.query, conditions, history.written)
-  if tracker.progress is :following and history.matched_throughout {
+  if tracker.progress is :following and history.matched_throughout and report is :changes(_) {
     sees_what_is_written(tracker, history.written, world.columns, entity.slot)
   }
 }

@@ -102,6 +102,8 @@ pub type GameEvent =
   | add_table
   | set(Size, Entity, Int)
   | change(Size, Entity, Int)
+  | set_as(Reader, Size, Entity, Int)
+  | change_as(Reader, Size, Entity, Int)
   | remove(Size, Entity)
   | drop_despawned(Size)
   | register(List<Condition>)
@@ -126,9 +128,18 @@ fn Game.play(edit self, event: GameEvent) -> ProofOnly<Call> {
   claim @world.results_from(old @world, result)
   claim if result is :unregister(reader) { event == :unregister(reader) }
   claim if result is :read(reader) { event is :read(runner, _) and runner == reader }
+  claim if result is :write(id, written, author) {
+    match event {
+      :set_as(reader, at, entity, _) | :change_as(reader, at, entity, _) =>
+        author == reader and written == entity and at < @tables.size and id == @tables[at].id
+      :set(_, _, _) | :change(_, _, _) | :remove(_, _) => author is none
+      else => false
+    }
+  }
+
   claim every at, before in old @tables {
     at < @tables.size and @tables[at].id == before.id and every entity: Entity {
-      is_written = result is :write(id, written) and id == before.id and written == entity
+      is_written = result is :write(id, written, _) and id == before.id and written == entity
       is_written
         or not @world.has(before.id, entity)
         or @tables[at].value_of(entity) == before.value_of(entity)
@@ -141,14 +152,25 @@ fn Game.play(edit self, event: GameEvent) -> ProofOnly<Call> {
     :add_table => @tables.push(Table<Int>.new(edit @world))
     :set(at, entity, value) => {
       @tables[at].set(edit @world, entity, value) catch _ { return proof_only(:other) }
-      return proof_only(:write(@tables[at].id, entity))
+      return proof_only(:write(@tables[at].id, entity, none))
     }
     :change(at, entity, value) => {
       was_there = @tables[at].change(edit @world, entity, (edit x) => x = value)
-      if was_there { return proof_only(:write(@tables[at].id, entity)) }
+      if was_there { return proof_only(:write(@tables[at].id, entity, none)) }
+    }
+    :set_as(author, at, entity, value) => {
+      @tables[at].set_as(edit @world, author, entity, value) catch _ { return proof_only(:other) }
+      return proof_only(:write(@tables[at].id, entity, author))
+    }
+    :change_as(author, at, entity, value) => {
+      was_made = @tables[at].change_as(edit @world, author, entity, (edit x) => x = value) catch _ {
+        false
+      }
+
+      if was_made { return proof_only(:write(@tables[at].id, entity, author)) }
     }
     :remove(at, entity) => if @tables[at].remove(edit @world, entity) is not none {
-      return proof_only(:write(@tables[at].id, entity))
+      return proof_only(:write(@tables[at].id, entity, none))
     }
     :drop_despawned(at) => @tables[at].drop_despawned(edit @world)
     :register(conditions) => _ = @world.register(conditions)
@@ -220,9 +242,10 @@ pub fn register_then_read(
   )
 }
 
-// A renderer draws one table's components, and redraws only what it's told to. Its query may also
-// ask that any others be present or absent. Returns what's on its screen for one entity, after any
-// calls and then a last run, and how many entries it's still owed.
+// A renderer draws one table's components, and redraws only what it's told to, and what it has on
+// screen and edits as author. Its query may also ask that any others be present or absent. Returns
+// what's on its screen for one entity, after any calls and then a last run, and how many entries
+// it's still owed.
 pub fn draw_from_reports(
   edit game: Game,
   at: Size,
@@ -273,6 +296,15 @@ pub fn draw_from_reports(
         game.world.matches(conditions, entity),
         game.world.owes(reader, entity),
       )
+
+      if event is :set_as(author, edited_at, edited, _) | :change_as(author, edited_at, edited, _)
+          and author == reader
+          and edited == entity
+          and game.tables[edited_at].id == game.tables[at].id
+          and drawn is not none
+          and game.tables[at].has(game.world, entity) {
+        drawn = game.tables[at].get(game.world, entity)
+      }
     }
   }
 
@@ -287,7 +319,7 @@ spec fn watches_only(conditions: [Condition], id: TableId) -> Bool {
 }
 
 spec fn is_drawn(drawn: Int?, history: History, table: Table<Int>, entity: Entity) -> Bool {
-  (history.is_held() or drawn is none)
+  history.is_held() == (drawn is not none)
     and (history.matched_then or not history.matched_throughout)
     and (not history.matched_throughout
       or history.owed.added
@@ -324,7 +356,8 @@ fn Game.redraw(
     entity,
   )
   claim if succeeds and (limit is none or result == 0) { @world.owes(reader, entity) == Listing {} }
-  claim drawn is none or @world.owes(reader, entity).is_held(@world.matches(conditions, entity))
+  claim (drawn is not none)
+    == @world.owes(reader, entity).is_held(@world.matches(conditions, entity))
   claim if @world.matches(conditions, entity) {
     left = @world.owes(reader, entity)
     left.added or left.changed or drawn == @tables[at].value_of(entity)

@@ -6,7 +6,7 @@ part history, ticks_spec
 
 import ./core/backlog { Listing, no_limit }
 import ./core/column {
-  Column, are_empty_where_vacant, is_stamped_if, stamped_membership, ticked_at_most,
+  Column, are_empty_where_vacant, is_stamped_if, is_ticked_if, stamped_membership, ticked_at_most,
 }
 import ./core/entities { Entities }
 import ./core/ledger { Edit, Fingerprint, Ledger, Tag, new_tag }
@@ -14,7 +14,8 @@ import ./core/pages { Pages }
 import ./core/query { Query, is_in_slot_order }
 import ./core/stamps
 import ./core/tracker {
-  Tracker, keeps_what_matches, sees_what_is_written, starts_afresh, stays_valid, survives_despawn,
+  Tracker, keeps_what_matches, misses_all_but_its_own, sees_what_is_written, starts_afresh,
+  stays_valid, survives_despawn,
 }
 
 // A reader is told to rescan once a table that it follows has ticked more often than this since its
@@ -106,6 +107,12 @@ pub type World {
   claim every reader, _ in @trackers { reader.id < @next_reader_id }
   claim every _, tracker in @trackers { tracker.is_valid(@columns, @entities) }
   claim every _, tracker in @trackers { tracker.owes_consistently(@entities) }
+
+  // One reader's own edits are never taken for another's.
+  claim every reader, tracker in @trackers { tracker.id == reader.id }
+  claim every one, _ in @trackers {
+    every other, _ in @trackers { one == other or one.id != other.id }
+  }
 
 pub fn World.new() -> World {
   claim every entity: Entity { not result.is_alive(entity) }
@@ -313,7 +320,7 @@ inline fn World.write(edit self, id: TableId, entity: Entity, author: Reader?) {
   proved require @is_alive(entity)
   proved require if author is some(reader) { @trackers.has(reader) }
   proved require id.column < @ledgers.size and not @ledgers[id.column].orphans.has(entity.slot)
-  claim @wrote(old self, id, entity) and @has(id, entity)
+  claim @wrote(old self, id, entity, author) and @has(id, entity)
 
   if author is some(reader) and @trackers[reader].may_own(@columns, id.column, entity.slot) {
     @columns[id.column].write_own(entity.slot, reader.id)
@@ -328,7 +335,7 @@ inline fn World.write(edit self, id: TableId, entity: Entity, author: Reader?) {
 fn World.remove(edit self, id: TableId, entity: Entity) -> Bool {
   proved require @is_alive(entity) and id.column < @columns.size
   claim result == (old self).has(id, entity) and not @has(id, entity)
-  claim if result { @wrote(old self, id, entity) } else { @is_unchanged(old self) }
+  claim if result { @wrote(old self, id, entity, author: none) } else { @is_unchanged(old self) }
 
   was_there = @columns[id.column].remove(entity.slot)
   proof all_stay_valid(old self, @columns, @entities)
@@ -383,7 +390,7 @@ pub inline fn Table.change<T: Owned, E>(
   claim @id == old @id and world.has_same_contents(old world)
   claim if succeeds { result == world.has(@id, entity) }
   claim if world.has(@id, entity) {
-    world.wrote(old world, @id, entity)
+    world.wrote(old world, @id, entity, author: none)
   } else {
     world.is_unchanged(old world)
   }
@@ -402,6 +409,18 @@ pub inline fn Table.change_as<T: Owned, E>(
   entity: Entity,
   update: fn(edit T) fails E,
 ) -> ignorable Bool fails Unregistered | E {
+  claim @id == old @id and world.has_same_contents(old world)
+  claim if succeeds { result == world.has(@id, entity) }
+  claim if (old world).trackers.has(author) and world.has(@id, entity) {
+    world.wrote(old world, @id, entity, author)
+  } else {
+    world.is_unchanged(old world)
+  }
+
+  claim (old world).trackers.has(author)
+    or (fails and identical(self, old self) and identical(world, old world))
+  claim @keeps_values(old self, world, but: entity)
+
   @check_world(world)
   world.check_registered(author)
   @change_with(edit world, author, entity, update)
@@ -425,7 +444,7 @@ inline fn Table.change_with<T: Owned, E>(
 pub fn Table.set(edit self, edit world: World, entity: Entity, take component: T) fails Despawned {
   claim @id == old @id and fails == not (old world).is_alive(entity)
   claim if succeeds {
-    world.wrote(old world, @id, entity) and world.has(@id, entity)
+    world.wrote(old world, @id, entity, author: none) and world.has(@id, entity)
   } else {
     world.is_unchanged(old world)
   }
@@ -441,6 +460,18 @@ pub fn Table.set(edit self, edit world: World, entity: Entity, take component: T
 // author isn't registered, it fails and edits nothing.
 pub fn Table.set_as(edit self, edit world: World, author: Reader, entity: Entity, take component: T)
     fails Unregistered | Despawned {
+  claim @id == old @id
+    and succeeds == ((old world).trackers.has(author) and (old world).is_alive(entity))
+  claim if succeeds {
+    world.wrote(old world, @id, entity, author) and world.has(@id, entity)
+  } else {
+    identical(self, old self) and identical(world, old world)
+  }
+
+  claim if not (old world).trackers.has(author) { fails Unregistered }
+  claim if succeeds { identical(@value_of(entity), some(component)) }
+  claim @keeps_values(old self, world, but: entity)
+
   @check_world(world)
   world.check_registered(author)
   @set_with(edit world, author, entity, component)
@@ -468,7 +499,7 @@ pub fn Table.remove(edit self, edit world: World, entity: Entity) -> T? {
   claim @id == old @id and not world.has(@id, entity)
   claim (result is not none) == (old world).has(@id, entity)
   claim if result is not none {
-    world.wrote(old world, @id, entity)
+    world.wrote(old world, @id, entity, author: none)
   } else {
     world.is_unchanged(old world)
   }

@@ -33,7 +33,7 @@ internal spec fn counts_as_changed(conditions: [Condition], written: SpecSet<Siz
 
 // What a call was, as far as readers can tell.
 internal spec type Call =
-  | write(TableId, Entity)
+  | write(TableId, Entity, Reader?)  // The reader is its author.
   | read(Reader)
   | request_rescan(Reader)
   | unregister(Reader)
@@ -41,6 +41,10 @@ internal spec type Call =
 
 internal spec fn Call.names(self, reader: Reader) -> Bool {
   self is :read(named) | :request_rescan(named) | :unregister(named) and named == reader
+}
+
+spec fn Call.is_by(self, reader: Reader) -> Bool {
+  self is :write(_, _, author) and author == reader
 }
 
 // This is `before` after one call. The stamps show exactly what it did, no entity has come back,
@@ -61,16 +65,31 @@ spec fn World.stamped_writes(self, before: World, call: Call) -> Bool {
   every at in 0..before.columns.size {
     every entity: Entity {
       if at < @columns.size and before.is_alive(entity) and @is_alive(entity) {
-        is_written = call is :write(id, written) and id.column == at and written == entity
+        is_written = call is :write(id, written, _) and id.column == at and written == entity
         is_stamped_if(is_written, before.columns[at].writes, @columns[at].writes, entity.slot)
+          and every reader, tracker in before.trackers {
+            @columns[at].own_edits.has(entity.slot, reader.id)
+              == if is_written {
+                call.is_by(reader) and tracker.should_own(before.columns, at, entity.slot)
+              } else {
+                before.columns[at].own_edits.has(entity.slot, reader.id)
+              }
+          }
       }
     }
   }
 }
 
 // A call set, edited or removed this component, and no other.
-internal spec fn World.wrote(self, before: World, id: TableId, entity: Entity) -> Bool {
-  @follows(before, :write(id, entity))
+internal spec fn World.wrote(
+  self,
+  before: World,
+  id: TableId,
+  entity: Entity,
+  author: Reader?,
+) -> Bool {
+  @follows(before, :write(id, entity, author))
+    and @ticked_for_write(before, id, entity)
     and identical(@entities, before.entities)
     and every other_id: TableId {
       every other: Entity {
@@ -78,6 +97,16 @@ internal spec fn World.wrote(self, before: World, id: TableId, entity: Entity) -
           or @has(other_id, other) == before.has(other_id, other)
       }
     }
+}
+
+// Which stamps a write makes tick, whoever its author is.
+spec fn World.ticked_for_write(self, before: World, id: TableId, entity: Entity) -> Bool {
+  came_or_went = @has(id, entity) != before.has(id, entity)
+  every at, column in before.columns {
+    at < @columns.size
+      and is_ticked_if(at == id.column, column.writes, @columns[at].writes)
+      and is_ticked_if(at == id.column and came_or_went, column.membership, @columns[at].membership)
+  }
 }
 
 internal spec fn World.is_unchanged(self, before: World) -> Bool {

@@ -27,7 +27,7 @@ pub fn Column.new() -> Column {
 
 // Records an addition, or an edit if the slot already has a component.
 pub fn Column.write(edit self, slot: u32) {
-  claim @has(slot) and @follows(old self, written: slot)
+  claim @has(slot) and @follows(old self, written: slot, owner: none)
 
   @writes.touch(slot)
   if @present.add(slot) { @membership.touch(slot) }
@@ -37,6 +37,8 @@ pub fn Column.write(edit self, slot: u32) {
 // As `write`, but it isn't news to its owner. It's stamped all the same, so an owner makes no
 // difference to when the stamps tick.
 pub fn Column.write_own(edit self, slot: u32, owner: ReaderId) {
+  claim @has(slot) and @follows(old self, written: slot, owner: owner)
+
   @write(slot)
   @own_edits.add(slot, owner)
 }
@@ -54,6 +56,11 @@ pub fn Column.remove(edit self, slot: u32) -> Bool {
 
 // Returns the slots of a block that were written after a tick, apart from a reader's own.
 pub fn Column.slots_written(self, block: Size, since: Tick, reader: ReaderId) -> u64 {
+  require @writes.remembers(since)
+  claim every slot: u32 {
+    if slot / 64 == block { has_bit(result, slot % 64) == @is_news(slot, since, reader) }
+  }
+
   @writes.slots_touched(block, since) & ~@own_edits.block(block, reader)
 }
 
@@ -75,23 +82,38 @@ pub fn Column.seal_membership(edit self) -> Tick {
 
 pub spec fn Column.has(self, slot: u32) -> Bool { @present.contains(slot) }
 
+pub spec fn Column.is_news(self, slot: u32, since: Int, reader: ReaderId) -> Bool {
+  @writes.last_touch(slot) > since and not @own_edits.has(slot, reader)
+}
+
 // This is `before` after a write to just one slot, or to none. Only that slot can have gained or
 // lost its component, and the stamps say exactly what happened.
-pub spec fn Column.follows(self, before: Column, written: u32?) -> Bool {
+pub spec fn Column.follows(self, before: Column, written: u32?, owner: ReaderId?) -> Bool {
   @writes.next_tick() == before.writes.next_tick()
     and @membership.next_tick() == before.membership.next_tick()
+    and is_ticked_if(written is not none, before.writes, @writes)
+    and is_ticked_if(
+      written is some(at) and @has(at) != before.has(at),
+      before.membership,
+      @membership,
+    )
     and every slot: u32 {
       is_written = written == slot
       came_or_went = @has(slot) != before.has(slot)
       (is_written or not came_or_went)
         and is_stamped_if(is_written, before.writes, @writes, slot)
         and is_stamped_if(came_or_went, before.membership, @membership, slot)
+        and every reader: ReaderId {
+          @own_edits.has(slot, reader)
+            == if is_written { owner == reader } else { before.own_edits.has(slot, reader) }
+        }
     }
 }
 
 // This is `before` without a slot's component, if it had one.
 pub spec fn Column.lost(self, before: Column, slot: u32) -> Bool {
-  not @has(slot) and @follows(before, written: if before.has(slot) { some(slot) } else { none })
+  not @has(slot)
+    and @follows(before, written: if before.has(slot) { some(slot) } else { none }, owner: none)
 }
 
 // This is all that a reader's run does to a column.
@@ -101,10 +123,15 @@ pub spec fn Column.only_sealed(self, before: Column) -> Bool {
     and @membership.only_sealed(before.membership)
 }
 
+pub spec fn Column.is_no_earlier_than(self, before: Column) -> Bool {
+  @writes.latest >= before.writes.latest and @membership.latest >= before.membership.latest
+}
+
 // Whatever else happened between these two, each addition or removal was stamped.
 pub spec fn stamped_membership(before: [Column], after: [Column]) -> Bool {
   after.size >= before.size and every at in 0..before.size {
     after[at].writes.next_tick() >= before[at].writes.next_tick()
+      and after[at].is_no_earlier_than(before[at])
       and after[at].membership.next_tick() >= before[at].membership.next_tick()
       and every slot: u32 {
         is_stamped_if(
@@ -134,6 +161,10 @@ pub spec fn are_empty_where_vacant(columns: [Column], entities: Entities) -> Boo
 
 pub spec fn only_sealed(before: [Column], after: [Column]) -> Bool {
   after.size == before.size and every at in 0..after.size { after[at].only_sealed(before[at]) }
+}
+
+pub spec fn is_ticked_if(is_touched: Bool, before: Stamps, after: Stamps) -> Bool {
+  after.latest == if is_touched { before.next_tick() } else { before.latest }
 }
 
 pub spec fn is_stamped_if(is_touched: Bool, before: Stamps, after: Stamps, slot: u32) -> Bool {

@@ -17,9 +17,15 @@ pub fn OwnEdits.new() -> OwnEdits { OwnEdits { blocks: [] } }
 
 // Returns a mask of the block's slots that a reader owns.
 pub fn OwnEdits.block(self, index: Size, owner: ReaderId) -> u64 {
+  claim every slot: u32 {
+    if slot / 64 == index { has_bit(result, slot % 64) == @has(slot, owner) }
+  }
+
   shares = @blocks.get(index) else return 0
   var slots: u64 = 0
-  for share in shares {
+  for at, share in shares {
+    invariant every lane in 0..64 { has_bit(slots, lane) == owns(owner, shares[..at], lane) }
+
     if share.owner == owner { slots |= share.slots }
   }
 
@@ -27,6 +33,12 @@ pub fn OwnEdits.block(self, index: Size, owner: ReaderId) -> u64 {
 }
 
 pub fn OwnEdits.add(edit self, slot: u32, owner: ReaderId) {
+  claim every other: u32 {
+    every reader: ReaderId {
+      @has(other, reader) == ((other == slot and reader == owner) or (old self).has(other, reader))
+    }
+  }
+
   if block_of(slot) >= @blocks.size { @blocks.grow_to(block_of(slot) + 1, []) }
   edit shares = @blocks[block_of(slot)]
   if shares.find_where(share => share.owner == owner) is some(at) {
@@ -38,14 +50,38 @@ pub fn OwnEdits.add(edit self, slot: u32, owner: ReaderId) {
 
 // Leaves a slot with no owner.
 pub fn OwnEdits.remove(edit self, slot: u32) {
+  claim every other: u32 {
+    every reader: ReaderId {
+      @has(other, reader) == (other != slot and (old self).has(other, reader))
+    }
+  }
+
   if block_of(slot) < @blocks.size { remove_from(edit @blocks[block_of(slot)], slot) }
 }
 
 fn remove_from(edit shares: List<Share>, slot: u32) {
+  claim every lane in 0..64 {
+    every reader: ReaderId {
+      owns(reader, shares, lane) == (lane != slot % 64 and owns(reader, old shares, lane))
+    }
+  }
+
   hint.no_inline()  // Inlined, this slows every write, even in a program that names no author.
 
   for edit share in shares { share.slots &= ~bit_of(slot) }
 
   // This keeps a block to 64 shares, however many readers come and go.
   shares.retain(share => share.slots != 0)
+}
+
+// The claims above are written in terms of these definitions, which are never compiled.
+
+pub spec fn OwnEdits.has(self, slot: u32, owner: ReaderId) -> Bool {
+  opaque
+
+  slot / 64 < @blocks.size and owns(owner, @blocks[slot / 64], slot % 64)
+}
+
+spec fn owns(reader: ReaderId, shares: [Share], lane: Int) -> Bool {
+  any share in shares { share.owner == reader and has_bit(share.slots, lane) }
 }

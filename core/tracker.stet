@@ -5,7 +5,7 @@ part tracker_spec
 
 import masks
 import ./backlog { Backlog, Limit, Listing, living_updates_fit }
-import ./column { Column, are_empty_where_vacant, only_sealed, stamped_membership }
+import ./column { Column, are_empty_where_vacant, is_stamped_if, only_sealed, stamped_membership }
 import ./entities { Entities, Entity }
 import ./own_edits { ReaderId }
 import ./query {
@@ -94,14 +94,17 @@ pub fn Tracker.request_rescan(edit self) {
 // stamp, so if a write is already waiting to be found there, owning the slot would hide that too.
 pub fn Tracker.may_own(self, columns: [Column], column: Size, slot: u32) -> Bool {
   proved require column < columns.size
+  claim result == @should_own(columns, column, slot)
 
-  @query.watched.any(group => group.has(column)) and @watched.all(group => {
+  @watched.any(group => group.any(cursor => cursor.column == column)) and @watched.all(group => {
     group.all(cursor => cursor.column != column or @has_seen(columns[column], cursor.since, slot))
   })
 }
 
 // The stamps can't tell for a reader that has overslept, but its next run won't go by them.
 fn Tracker.has_seen(self, column: Column, since: Tick, slot: u32) -> Bool {
+  claim result == (column.writes.remembers(since) and not column.is_news(slot, since, @id))
+
   column.writes.remembers(since)
     and column.slots_written(block_of(slot), since, @id) & bit_of(slot) == 0
 }
@@ -117,7 +120,7 @@ pub fn Tracker.read(
     and result.owed == @backlog.size()
   claim @is_valid(columns, entities) and @owes_consistently(entities)
   claim @has_just_run(columns, entities)
-  claim @query == old @query and only_sealed(old columns, columns)
+  claim @id == old @id and @query == old @query and only_sealed(old columns, columns)
   claim @query.ticked_no_others(old columns, columns)
 
   // Apart from a first run or a rescan, it looks only inside blocks that were touched.
@@ -135,7 +138,7 @@ fn Tracker.find(edit self, edit columns: [Column], entities: Entities) -> Report
   proved require @is_valid(columns, entities)
   claim (old self).should_find(result, old columns, entities) and identical(@backlog, old @backlog)
   claim @is_valid(columns, entities) and @has_just_run(columns, entities)
-  claim @query == old @query and only_sealed(old columns, columns)
+  claim @id == old @id and @query == old @query and only_sealed(old columns, columns)
   claim @query.ticked_no_others(old columns, columns)
 
   claim before Query.slots_matching(_, _, block) { (old self).may_look_in(block, old columns) }

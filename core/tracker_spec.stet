@@ -34,25 +34,42 @@ spec fn Tracker.came_or_went_at(self, columns: [Column], slot: u32) -> Bool {
 
 pub spec fn Tracker.is_written_at(self, columns: [Column], slot: u32) -> Bool {
   not @watched.is_empty() and every group in @watched {
-    any cursor in group { cursor.has_missed_write(columns, slot) }
+    any cursor in group { cursor.has_missed_write(columns, slot, @id) }
   }
 }
 
-spec fn Cursor.has_missed_write(self, columns: [Column], slot: u32) -> Bool {
-  @column < columns.size and columns[@column].writes.last_touch(slot) > @since
+spec fn Cursor.has_missed_write(self, columns: [Column], slot: u32, reader: ReaderId) -> Bool {
+  @column < columns.size and columns[@column].is_news(slot, @since, reader)
+}
+
+// It watches the column, and the stamps show that it has missed no write to the slot there.
+pub spec fn Tracker.should_own(self, columns: [Column], column: Int, slot: u32) -> Bool {
+  (any group in @watched {
+    any cursor in group { cursor.column == column }
+  })
+    and every group in @watched {
+      every cursor in group {
+        cursor.column != column
+          or (cursor.can_see_writes(columns) and not cursor.has_missed_write(columns, slot, @id))
+      }
+    }
+}
+
+spec fn Cursor.can_see_writes(self, columns: [Column]) -> Bool {
+  @column < columns.size and columns[@column].writes.latest - @since <= 60_000
 }
 
 // Of the columns that it watches, these are the ones in which a slot was written since the last
-// run.
+// run, other than by an edit that named it. It no longer matters once the reader has overslept.
 pub spec fn Tracker.has_missed_just(
   self,
   written: SpecSet<Size>,
   columns: [Column],
   slot: u32,
 ) -> Bool {
-  every group in @watched {
+  @is_too_old(columns) or every group in @watched {
     every cursor in group {
-      cursor.has_missed_write(columns, slot) == written.has(cursor.column)
+      cursor.has_missed_write(columns, slot, @id) == written.has(cursor.column)
     }
   }
 }
@@ -403,6 +420,35 @@ pub proof fn starts_afresh(
   claim tracker.has_slept_at_most(0, columns)
 }
 
+// A slot was written in one column, or in none.
+pub proof fn misses_all_but_its_own(
+  tracker: Tracker,
+  written: SpecSet<Size>,
+  before: [Column],
+  after: [Column],
+  slot: u32,
+  column: Size?,
+  is_author: Bool,
+) {
+  require tracker.has_cursors_in(before) and tracker.has_missed_just(written, before, slot)
+  require after.size >= before.size and every at in 0..before.size {
+    after[at].is_no_earlier_than(before[at])
+      and is_stamped_if(column == at, before[at].writes, after[at].writes, slot)
+      and after[at].own_edits.has(slot, tracker.id)
+        == if column == at {
+          is_author and tracker.should_own(before, at, slot)
+        } else {
+          before[at].own_edits.has(slot, tracker.id)
+        }
+  }
+
+  claim if column is some(at) and not is_author {
+    tracker.has_missed_just(written.with_key(at), after, slot)
+  } else {
+    tracker.has_missed_just(written, after, slot)
+  }
+}
+
 pub proof fn sees_what_is_written(
   tracker: Tracker,
   written: SpecSet<Size>,
@@ -410,6 +456,7 @@ pub proof fn sees_what_is_written(
   slot: u32,
 ) {
   require tracker.has_missed_just(written, columns, slot)
+  require not tracker.is_too_old(columns)
   claim tracker.is_written_at(columns, slot) == tracker.query.is_met_by(written)
 }
 
