@@ -4,8 +4,8 @@ import ./core/backlog { Limit, Listing, no_limit }
 import ./core/entities { Entities, Entity }
 import ./core/stamps { Stamps }
 import ./ticks {
-  Call, Condition, History, LimitedReport, Reader, Table, TableId, World, history_is_kept,
-  history_is_told,
+  Call, Condition, History, LimitedReport, Reader, Table, TableId, Unregistered, World,
+  history_is_kept, history_is_told,
 }
 
 // All that can happen to a table's stamps: a write, or the run of some reader.
@@ -90,6 +90,35 @@ pub fn swap_by_change(
 
   var given: Int? = none
   table.change(edit world, entity, (edit component) => given = replace(edit component, next))
+  given
+}
+
+// The same by `change_as`, which only fails for an author that isn't registered.
+pub fn swap_by_change_as(
+  edit world: World,
+  edit table: Table<Int>,
+  author: Reader,
+  entity: Entity,
+  next: Int,
+) -> Int? {
+  claim if (old world).is_registered(author) { succeeds } else { fails Unregistered }
+  claim if succeeds {
+    if (old world).has(table.id, entity) {
+      result is not none
+        and result == (old table).value_of(entity)
+        and table.value_of(entity) == next
+    } else {
+      result is none
+    }
+  }
+
+  var given: Int? = none
+  table.change_as(
+    edit world,
+    author,
+    entity,
+    (edit component) => given = replace(edit component, next),
+  )
   given
 }
 
@@ -240,6 +269,65 @@ pub fn register_then_read(
     history.is_told_by(_given.report, conditions, entity, last.matches(conditions, entity), left)
       and (_given.owed > 0 or left == Listing {})
   )
+}
+
+// A reader is registered with any query, and any calls follow, except that every edit of one entity
+// names it as author. Returns whether any of its runs gave it that entity as changed.
+pub fn hears_own_edits(
+  edit game: Game,
+  conditions: [Condition],
+  events: [GameEvent],
+  entity: Entity,
+) -> Bool {
+  claim succeeds and not result
+
+  reader = game.world.register(conditions)
+  spec var history = History {}
+  for event in events {
+    invariant game.world.recalls(history, reader, conditions, entity)
+    invariant not history.owed.changed and every column: Size { not history.written.has(column) }
+
+    if event == :unregister(reader) or event.is_edit_by_another(entity, reader) { continue }
+    spec before = game.world
+    spec var call = Call.read(reader)
+    if event is :read(runner, limit) and runner == reader {
+      report = game.run(reader, limit).report
+      proof history_is_told(
+        before,
+        game.world,
+        report,
+        limit else no_limit,
+        history,
+        reader,
+        conditions,
+        entity,
+      )
+      if report is :changes(changes) and changes.changed.has(entity) { return true }
+    } else {
+      _call = game.play(event)
+      spec call = _call
+    }
+
+    proof history_is_kept(before, game.world, call, history, reader, conditions, entity)
+    spec history = history.after(
+      call,
+      reader,
+      entity,
+      game.world.matches(conditions, entity),
+      game.world.owes(reader, entity),
+    )
+  }
+
+  false
+}
+
+fn GameEvent.is_edit_by_another(self, entity: Entity, reader: Reader) -> Bool {
+  match self {
+    :set(_, edited, _) | :change(_, edited, _) | :remove(_, edited) => edited == entity
+    :set_as(author, _, edited, _) | :change_as(author, _, edited, _) =>
+      edited == entity and author != reader
+    else => false
+  }
 }
 
 // A renderer draws one table's components, and redraws only what it's told to, and what it has on

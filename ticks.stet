@@ -411,13 +411,13 @@ pub inline fn Table.change_as<T: Owned, E>(
 ) -> ignorable Bool fails Unregistered | E {
   claim @id == old @id and world.has_same_contents(old world)
   claim if succeeds { result == world.has(@id, entity) }
-  claim if (old world).trackers.has(author) and world.has(@id, entity) {
+  claim if (old world).is_registered(author) and world.has(@id, entity) {
     world.wrote(old world, @id, entity, author)
   } else {
     world.is_unchanged(old world)
   }
 
-  claim (old world).trackers.has(author)
+  claim (old world).is_registered(author)
     or (fails and identical(self, old self) and identical(world, old world))
   claim @keeps_values(old self, world, but: entity)
 
@@ -461,14 +461,14 @@ pub fn Table.set(edit self, edit world: World, entity: Entity, take component: T
 pub fn Table.set_as(edit self, edit world: World, author: Reader, entity: Entity, take component: T)
     fails Unregistered | Despawned {
   claim @id == old @id
-    and succeeds == ((old world).trackers.has(author) and (old world).is_alive(entity))
+    and succeeds == ((old world).is_registered(author) and (old world).is_alive(entity))
   claim if succeeds {
     world.wrote(old world, @id, entity, author) and world.has(@id, entity)
   } else {
     identical(self, old self) and identical(world, old world)
   }
 
-  claim if not (old world).trackers.has(author) { fails Unregistered }
+  claim if not (old world).is_registered(author) { fails Unregistered }
   claim if succeeds { identical(@value_of(entity), some(component)) }
   claim @keeps_values(old self, world, but: entity)
 

@@ -123,6 +123,8 @@ spec fn World.has_same_components(self, before: World) -> Bool {
   }
 }
 
+internal spec fn World.is_registered(self, reader: Reader) -> Bool { @trackers.has(reader) }
+
 spec fn World.has_spawned(self, entity: Entity) -> Bool { @entities.has_reached(entity) }
 
 // A reader was given the report that it was due, and is owed the rest.

@@ -14,6 +14,8 @@ fn main() {
   ship = world.spawn()
   xs.set(edit world, ship, 1)
   xs.change(edit world, ship, (edit x) => x = 2)
+  xs.set_as(edit world, reader, ship, 3)
+  xs.change_as(edit world, reader, ship, (edit x) => x = 4)
   _ = (xs.has(world, ship), xs.get(world, ship), world.matching([]), world.is_alive(ship))
   _ = world.read_at_most(reader, 0)
   world.request_rescan(reader)
