@@ -40,6 +40,13 @@ fn main() {
   Console.print("{changes.changed} {keys.get(world, ship)?.door else 0}")
   Console.print("{targets.remove(edit world, ship) is some(_)} {targets.has(world, ship)}")
 
+  keys.set_as(edit world, reader, ship, Key { door: 3 })
+  _ = keys.change_as(edit world, reader, ship, (edit key) => {
+    key.door += 1
+    fail Locked {}
+  }) catch Locked(_) { true }
+  Console.print("{world.read_at_most(reader, 0).owed} {keys.get(world, ship)?.door else 0}")
+
   var game = Game { world, speeds }
   for routine in [Routine { run: speed_up }] { routine.run(edit game, ship) }
   Console.print("{game.speeds.get(game.world, ship) else 0.0}")
@@ -48,4 +55,4 @@ END
 
 stet release
 out/main > actual
-printf '1 0\n[0v0] 2\ntrue false\n3\n' | diff - actual
+printf '1 0\n[0v0] 2\ntrue false\n0 4\n3\n' | diff - actual

@@ -33,5 +33,8 @@ refuse() {
 
 check 'xs.change(edit world, ship, (edit x) => x = 2)'
 refuse edit-overlap 'xs.change(edit world, ship, (edit x) => { _ = world.read(reader); x = 2 })'
+check 'xs.change_as(edit world, reader, ship, (edit x) => x = 2)'
+refuse edit-overlap \
+  'xs.change_as(edit world, reader, ship, (edit x) => { _ = world.read(reader); x = 2 })'
 refuse arg-count 'edit x = xs.change(edit world, ship) else return; _ = world.read(reader); x = 2'
 refuse not-a-place 'edit x = xs.get(world, ship) else return; x = 2'
