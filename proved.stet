@@ -284,6 +284,7 @@ pub fn hears_own_edits(
   reader = game.world.register(conditions)
   spec var history = History {}
   for event in events {
+    // The world holds the reader's history, and that never has a write or owes a change.
     invariant game.world.recalls(history, reader, conditions, entity)
     invariant not history.owed.changed and every column: Size { not history.written.has(column) }
 
