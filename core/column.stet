@@ -25,8 +25,9 @@ pub fn Column.new() -> Column {
   }
 }
 
-// Records an addition, or an edit if the slot already has a component.
-pub fn Column.write(edit self, slot: u32) {
+// Records an addition, or an edit if the slot already has a component. Without `inline`, a plain
+// `change` takes over a third longer.
+pub inline fn Column.write(edit self, slot: u32) {
   claim @has(slot) and @follows(old self, written: slot, owner: none)
 
   @writes.touch(slot)

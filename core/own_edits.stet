@@ -2,7 +2,6 @@
 // reader's own edits. For any other reader the last write is news, so a slot has at most one owner.
 //
 // It holds no ticks, and allocates nothing until a slot has an owner.
-import hint
 import ./slot_set { bit_of, block_of }
 
 // No two readers of a world ever have the same one.
@@ -65,8 +64,6 @@ fn remove_from(edit shares: List<Share>, slot: u32) {
       owns(reader, shares, lane) == (lane != slot % 64 and owns(reader, old shares, lane))
     }
   }
-
-  hint.no_inline()  // Inlined, this slows every write, even in a program that names no author.
 
   for edit share in shares { share.slots &= ~bit_of(slot) }
 
