@@ -41,3 +41,40 @@ it with a helper that the code shares. In a scratch copy where `Backlog.size` re
 line's size in place of the sum, `stet prove` still passed, and tests/limits.tests failed. The count
 is right today, and README.md now calls it tested. Its list of panics also left out a negative
 limit.
+
+## 2027-01-07, a second review, of 8fc4fea
+**No bug found.** It looked where the first didn't, and didn't check again what's called proved.
+
+### What was tried
+All of it was from programs that import the package.
+- **Snapshots, on three targets.** 4.8 million random steps with limits, authors and wraps restored
+  about 1,800 snapshots, with the routines' own state or by the README's recovery. Copies that were
+  kept from the reports matched the table at 130,000 checks. Native, JavaScript and Wasm builds gave
+  the same hash of all their reports.
+- **A web page** that keeps a world in a var, draws from it, and loads one saved copy twice. What a
+  page undoes after a panic wasn't seen, since a page test ends there.
+- **Tasks and odd components.** A world that went through `tasks.isolated`, copies on several cores,
+  a world as another's component, a 1 MB component, and one that's set from its own table's `get`.
+  Components with a cleanup were each freed once, whether replaced, refused, moved or despawned.
+- **A slot's whole life,** by 2^31 real spawns. It was retired, and a reader that slept through all
+  of them and one that only ran with a limit of 0 were each told of just the right removal.
+- **Eight more ways to edit unheard,** such as changing a table's `id`. None compiled.
+- **Cost.** The sizes for tables, readers, despawns and lines are about what the README says. Memory
+  stayed level through 24 million despawns with a lagging reader. A million entries at 100 a run
+  took 0.3 s with 20 conditions, and 0.2 s in a shuffled line. A program with no limits or authors
+  takes about the time and memory that it did before either ticket.
+
+### For the owner to decide
+Each of these was seen, and is what the tickets ask for or allow.
+1. **A table never gives back the room for its components.** Give each of 100,000 entities in turn a
+   4 KB array, and remove it at once. There's never more than one, yet the program ends up holding
+   416 MB, and still does after despawning them all and calling `drop_despawned`. With the array in
+   a `Box` it holds 3 MB. The README says that room is taken 64 slots at a time, but not that it's
+   kept.
+2. **A routine that runs in every frame can still oversleep, and so lose its limit.** Load 100,000
+   entities in one frame, and run another reader of that table after each. The next run of a reader
+   with a limit of 100 is a rescan of all 100,000, which is the stall that limits are meant to
+   avoid. Running the other reader once, after the load, would make that one tick.
+3. **Another world's entity can despawn one of this world's.** Spawn a player in one world and a
+   button in another. The first world's `despawn(button)` returns true, and the player is gone. That
+   was settled before, and is listed since it can still hurt a user without warning.
