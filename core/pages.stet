@@ -6,6 +6,9 @@ const page_size = 64
 pub type Pages<T: Owned> { pages: List<List<T?>> }
   claim every page in @pages { page.is_empty() or page.size == page_size }
 
+  // Only a block that holds something has a page.
+  claim every page in @pages { page.is_empty() or page.any(cell => cell is not none) }
+
 pub fn Pages.new() -> Pages<T> { Pages { pages: [] } }
 
 pub fn Pages.get(self, slot: u32) -> edit T? {
