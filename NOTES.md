@@ -29,6 +29,11 @@ None.
 13. Naming an author makes no difference to any other reader's reports, or to when any reader's
     rescan comes and what it lists. A program that names none doesn't pay for authors in time or
     memory.
+14. A table's room for components goes by the blocks that hold one now, and not by those that once
+    did, apart from a few spares. A despawned entity's component counts until it's freed.
+15. Giving back room never loses or alters a component, or changes any report.
+16. Programs keep their speed although room is given back, even one that adds and removes a block's
+    only component over and over. That allocates nothing, for up to four blocks at a time.
 
 ## Other rules
 - A report is the difference between two runs and not a history. Several edits are one change, and a

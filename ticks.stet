@@ -342,12 +342,16 @@ fn World.remove(edit self, id: TableId, entity: Entity) -> Bool {
   was_there
 }
 
+// How many emptied blocks a table keeps the room of, for the next ones that need it.
+const max_spare_blocks = 4
+
 // Holds one kind of component. Every call that can change one takes the world, and stamps it.
 pub type Table<T: Owned> {
   pub readonly id: TableId,
   fingerprint: Fingerprint,
   components: Pages<T>,
 }
+  claim @components.max_spares <= 4
 
 pub fn Table.new(edit world: World) -> Table<T> uses Random {
   claim world.is_unchanged(old world) and result.id.column == old world.columns.size
@@ -357,7 +361,7 @@ pub fn Table.new(edit world: World) -> Table<T> uses Random {
   id = TableId { column: world.columns.size, tag: ledger.tag }
   world.columns.push(Column.new())
   world.ledgers.push(ledger)
-  Table { id, fingerprint: ledger.fingerprint, components: Pages<T>.new() }
+  Table { id, fingerprint: ledger.fingerprint, components: Pages<T>.new(max_spare_blocks) }
 }
 
 pub fn Table.has(self, world: World, entity: Entity) -> Bool {
@@ -484,6 +488,8 @@ inline fn Table.set_with(
   entity: Entity,
   take component: T,
 ) fails Despawned {
+  proved require if author is some(reader) { world.is_registered(reader) }
+
   @check_world(world)
   if not world.is_alive(entity) { fail Despawned { entity } }
 
@@ -513,8 +519,9 @@ pub fn Table.remove(edit self, edit world: World, entity: Entity) -> T? {
   some(@components.remove(entity.slot) else panic(out_of_step))
 }
 
-// Frees the components of despawned entities now. Otherwise the next `set` does. Nothing can read
-// them in the meantime, so this only matters if they hold a lot of memory, or a file.
+// Frees the components of despawned entities now, and gives back the room of the blocks that this
+// empties. Otherwise the next `set` does. Nothing can read them in the meantime, so this only
+// matters if they take a lot of memory, or hold a file.
 pub fn Table.drop_despawned(edit self, edit world: World) {
   claim @id == old @id and identical(world, World { ..old world, ledgers: world.ledgers })
   claim @id.column < world.ledgers.size and world.ledgers[@id.column].orphans.is_empty()

@@ -31,7 +31,9 @@ pub type Line {
 pub fn Line.new() -> Line {
   claim result.entries.is_empty()
 
-  Line { size: 0, links: Pages<Link>.new(), front: none, back: none, entries: proof_only([]) }
+  // A line may fill and empty many blocks in every frame, so it keeps all its room for reuse.
+  links = Pages<Link>.new(max_spares: Size.largest())
+  Line { size: 0, links, front: none, back: none, entries: proof_only([]) }
 }
 
 // Returns none if the entity isn't in line.

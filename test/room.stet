@@ -28,6 +28,21 @@ fn play_levels() {
   }
 }
 
+// Prints how long it takes to empty and refill a block over and over. tests/room.tests checks that
+// this doesn't allocate.
+fn time_only_component() {
+  var world = World.new()
+  var scores = Table<Int>.new(edit world)
+  player = world.spawn()
+  start = Clock.monotonic()
+  for n in 0..10_000_000 {
+    scores.set(edit world, player, n)
+    if scores.remove(edit world, player) != n { panic("wrong component") }
+  }
+
+  Console.print("ten million sets and removals of one component: {Clock.monotonic() - start}")
+}
+
 fn check_peak(title: Str) {
   :ok(_, _, bytes) = Process.resource_usage() else panic("the peak memory isn't known")
   Console.print("{title}: a peak of {bytes / 1_000_000} MB so far")
@@ -39,4 +54,5 @@ fn main() {
   check_peak("one component among 100,000 entities")
   play_levels()
   check_peak("twenty levels")
+  time_only_component()
 }

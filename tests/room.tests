@@ -1,5 +1,6 @@
 import sim
-import ticks { Entity, Table, World }
+import ticks { Changes, Entity, Table, World }
+import ./scene { Scene }
 
 // A component is large, so that all else that a table keeps is less than one block of them.
 const component_bytes = 256
@@ -81,4 +82,73 @@ test "a table has room for the blocks that hold a component, and a few more" (st
       }
     }
   }
+}
+
+test "emptying a block and using it again alters no component and no report" {
+  var scene = Scene.new()
+  crowd = List.filled_by(65, _ => scene.world.spawn())
+  for slot, entity in crowd { scene.positions.set(edit scene.world, entity, slot) }
+  reader = scene.world.register([:changed(scene.positions.id)])
+  _ = scene.changes(reader)
+
+  for entity in crowd[..63] { scene.remove_position(entity) }
+  expect scene.positions.get(scene.world, crowd[63]) == 63
+  scene.remove_position(crowd[63])
+  expect scene.positions.get(scene.world, crowd[64]) == 64
+  scene.positions.set(edit scene.world, crowd[5], 500)
+  expect scene.positions.get(scene.world, crowd[5]) == 500
+  expect crowd.filter(entity => scene.positions.has(scene.world, entity)) == [crowd[5], crowd[64]]
+
+  changes = scene.changes(reader)
+  expect (Changes { ..changes, removed: changes.removed.sorted_by(entity => entity.slot) })
+    == Changes { removed: copy crowd[..64], added: [crowd[5]] }
+}
+
+test "a snapshot keeps a component whose room has gone to another entity" {
+  var scene = Scene.new()
+  a = scene.world.spawn()
+  scene.positions.set(edit scene.world, a, 1)
+  reader = scene.world.register([:changed(scene.positions.id)])
+  _ = scene.changes(reader)
+  snapshot = copy scene
+
+  scene.world.despawn(a)
+  b = scene.world.spawn()
+  scene.positions.set(edit scene.world, b, 2)
+  expect b.slot == a.slot
+  expect scene.positions.get(scene.world, b) == 2 and scene.positions.get(scene.world, a) is none
+  expect scene.changes(reader) == Changes { removed: [a], added: [b] }
+  expect snapshot.positions.get(snapshot.world, a) == 1
+}
+
+// Gives these entities a position, and then takes them all away.
+fn Scene.flicker(edit self, entities: [Entity]) {
+  for entity in entities { @move(entity) }
+  for entity in entities { @remove_position(entity) }
+}
+
+test "the only components of a few blocks come and go without allocating" {
+  var scene = Scene.new()
+  crowd = List.filled_by(block_count * 64, _ => scene.world.spawn())
+  loners = List.filled_by(block_count, block => crowd[block * 64])
+  scene.flicker(loners)
+
+  at_once = each(1..=max_spare_blocks)
+  expect sim.bytes_allocated(() => {
+    for group in loners.chunks(at_once) { scene.flicker(group) }
+  }) == 0
+}
+
+test "a reader's line keeps its room, so working off scattered entries again allocates less" {
+  var scene = Scene.new()
+  crowd = List.filled_by(100 * 64, _ => scene.spawn())
+  reader = scene.renderer()
+  costs = List.filled_by(2, _ => {
+    for block in 0..100 { scene.move(crowd[block * 64]) }
+    bytes = sim.bytes_allocated(() => expect scene.world.read_at_most(reader, 0).owed == 100)
+    _ = scene.changes(reader)
+    bytes
+  })
+
+  expect costs[1] < costs[0] / 10
 }
