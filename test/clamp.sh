@@ -50,6 +50,40 @@ test "two clamps are each given 1,000 still entities once" {
 
   expect crowd.all(entity => positions.get(world, entity) == 100)
 }
+
+type Pick = Int where 0 <= it < 4
+type Step = move(Pick, Int) | add_clamp | run(u8) | rescan(u8)
+
+test "any number of clamps only report what they alter, and come to rest" (steps: List<Step>) {
+  var world = World.new()
+  var positions = Table<Int>.new(edit world)
+  var clamps: List<Reader> = [world.register([:changed(positions.id)])]
+  crowd = List.filled_by(4, _ => world.spawn())
+  for entity in crowd { positions.set(edit world, entity, 50) }
+  witness = world.register([:changed(positions.id)])
+  var moved_to = [50; 4]
+  for step in steps {
+    match step {
+      :move(pick, x) => {
+        positions.set(edit world, crowd[pick], x)
+        moved_to[pick] = x
+      }
+      :add_clamp => clamps.push(world.register([:changed(positions.id)]))
+      :rescan(pick) => world.request_rescan(clamps[Int(pick) % clamps.size])
+      :run(pick) => {
+        _ = world.read(witness)
+        strays = crowd.filter(entity => positions.get(world, entity) is not some(0..=100))
+        run_clamp(edit world, edit positions, clamps[Int(pick) % clamps.size])
+        expect world.read(witness) == :changes(Changes { changed: strays })
+      }
+    }
+  }
+
+  // The first to run mends every position, so one frame is enough.
+  for clamp in clamps { run_clamp(edit world, edit positions, clamp) }
+  for clamp in clamps { expect world.read(clamp) == :changes(Changes {}) }
+  for at, entity in crowd { expect positions.get(world, entity) == moved_to[at].clamp(0, 100) }
+}
 END
 
 stet test --thorough "$folder/routine.tests"
