@@ -405,7 +405,8 @@ pub inline fn Table.change<T: Owned, E>(
 }
 
 // As `change`, but the edit meets none of its author's conditions on change. For every other reader
-// it's an ordinary edit. If the author isn't registered, it fails and edits nothing.
+// it's an ordinary edit, even if the value stays the same, so look with `get` first. If the author
+// isn't registered, it fails and edits nothing.
 pub inline fn Table.change_as<T: Owned, E>(
   edit self,
   edit world: World,
