@@ -1,4 +1,4 @@
-import ticks { Changes, Condition, Entity, Reader, Report, Rescan }
+import ticks { Changes, Condition, Entity, LimitedReport, Reader, Report, Rescan }
 import ./scene { Scene }
 
 // Makes the positions tick, by moving an entity and running a reader that has to see each move.
@@ -146,4 +146,51 @@ test "any one of the tables that a reader watches is enough to age it" {
 
   report = sleep_through(edit scene, query, 60_001, (edit awake) => awake.move(gull))
   expect report == :rescan(Rescan { removed: [], matching: [gull] })
+}
+
+// A level generator that checks for overlaps, and a routine that ran in the frame before the load.
+type Level { scene: Scene, checker: Reader, mesher: Reader, loaded: List<Entity> = [] }
+
+fn Level.new() -> Level {
+  var scene = Scene.new()
+  mesher = scene.world.register([:changed(scene.positions.id)])
+  checker = scene.world.register([:changed(scene.positions.id)])
+  _ = scene.changes(mesher)
+  Level { scene, checker, mesher }
+}
+
+fn Level.load(edit self, count: Size, checks_each: Bool) {
+  for _ in 0..count {
+    entity = @scene.world.spawn()
+    @scene.move(entity)
+    @loaded.push(entity)
+    if checks_each { _ = @scene.changes(@checker) }
+  }
+}
+
+fn Level.mesh(edit self, limit: Size) -> LimitedReport { @scene.world.read_at_most(@mesher, limit) }
+
+fn Level.first_hundred(self) -> Report { :changes(Changes { added: copy @loaded[..100] }) }
+
+test "one frame can use up a limited reader's sleep" {
+  var level = Level.new()
+  (count, limit) = each((100_000, 100), (60_001, 0))
+  level.load(count, checks_each: true)
+  expect level.mesh(limit)
+    == LimitedReport { report: :rescan(Rescan { removed: [], matching: level.loaded }), owed: 0 }
+}
+
+test "a run of 0 in every 60,000 ticks keeps a reader's limit through a load" {
+  var level = Level.new()
+  level.load(60_000, checks_each: true)
+  expect level.mesh(0) == LimitedReport { report: :changes(Changes {}), owed: 60_000 }
+  level.load(40_000, checks_each: true)
+  expect level.mesh(100) == LimitedReport { report: level.first_hundred(), owed: 99_900 }
+}
+
+test "running the other reader once, after a load, keeps a reader's limit" {
+  var level = Level.new()
+  level.load(100_000, checks_each: false)
+  expect level.scene.changes(level.checker) == Changes { added: level.loaded }
+  expect level.mesh(100) == LimitedReport { report: level.first_hundred(), owed: 99_900 }
 }
