@@ -19,7 +19,8 @@ import ./core/tracker {
 }
 
 // A reader is told to rescan once a table that it follows has ticked more often than this since its
-// last run. A table ticks when it's written to for the first time since a reader of it ran.
+// last run. A table ticks when it's written to for the first time since a reader of it ran. So
+// one frame can use up all of these, if another reader runs after each of its writes.
 pub const max_sleep_ticks = stamps.max_lookback
 
 // Names one entity for good. One that reuses its `slot` has a later `generation`.
@@ -249,7 +250,8 @@ pub fn World.read(edit self, reader: Reader) -> Report fails Unregistered {
 
 // As `read`, but gives at most `limit` entries in `removed`, `added` and `changed` together, and
 // owes the rest to later runs. Removals go first, and then what has waited longest. A rescan
-// ignores the limit, and leaves nothing owed.
+// ignores the limit, and leaves nothing owed. One busy frame can bring that about: see
+// `max_sleep_ticks`.
 pub fn World.read_at_most(edit self, reader: Reader, limit: Limit) -> LimitedReport
     fails Unregistered {
   claim @follows(old self, :read(reader)) and @has_same_contents(old self)
