@@ -496,8 +496,8 @@ inline fn Table.set_with(
   @check_world(world)
   if not world.is_alive(entity) { fail Despawned { entity } }
 
-  // This has to come first, since the slot may be an orphan's.
-  @drop_despawned(edit world)
+  // This has to come first, since the slot may be an orphan's. The test saves most sets a call.
+  if not world.ledgers[@id.column].orphans.is_empty() { @drop_despawned(edit world) }
   @components.put(entity.slot, component)
   world.write(@id, entity, author)
   @note_edit(edit world, :wrote(entity))
