@@ -1,7 +1,10 @@
 # Notes
 
 ## Open questions about the spec
-None.
+- Rules 14 and 16 pull apart for a program that empties and refills more than four of a table's
+  blocks at a time, such as one that marks scattered entities and unmarks them all in every frame.
+  Rule 14 wins, so each further block is allocated and freed, at the cost that README.md gives.
+  Should such a program be able to ask for more spares?
 
 ## Rules that must always hold
 1. A reader never misses a change, even when the counter wraps. If it has slept too long for the
