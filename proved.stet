@@ -1,7 +1,7 @@
 // Laws about whole histories of calls. This file is only here for its proofs, and the package's
 // users can't import it.
-import ./core/backlog { Limit, Listing, no_limit }
 import ./core/entities { Entities, Entity }
+import ./core/report { Limit, Listing, no_limit }
 import ./core/stamps { Stamps }
 import ./ticks {
   Call, Condition, History, LimitedReport, Reader, Table, TableId, Unregistered, World,

@@ -4,14 +4,14 @@ pub module
 
 part history, ticks_spec
 
-import ./core/backlog { Listing, no_limit }
 import ./core/column {
   Column, are_empty_where_vacant, is_stamped_if, is_ticked_if, stamped_membership, ticked_at_most,
 }
 import ./core/entities { Entities }
 import ./core/ledger { Edit, Fingerprint, Ledger, Tag, new_tag }
 import ./core/pages { Pages }
-import ./core/query { Query, is_in_slot_order }
+import ./core/query { Query }
+import ./core/report { Listing, is_in_slot_order, no_limit }
 import ./core/stamps
 import ./core/tracker {
   Tracker, keeps_what_matches, misses_all_but_its_own, sees_what_is_written, starts_afresh,
@@ -30,20 +30,20 @@ pub type Entity = entities.Entity
 pub type Full = entities.Full
 
 // What a reader is told at the start of a run: `:changes(Changes)` or `:rescan(Rescan)`.
-pub type Report = tracker.Report
+pub type Report = report.Report
 
 // The entities that were `removed`, `added` and `changed`. Handle them in that order.
-pub type Changes = tracker.Changes
+pub type Changes = report.Changes
 
 // The entities that were `removed` since the last report, and all that are `matching` now, which
 // may have changed.
-pub type Rescan = tracker.Rescan
+pub type Rescan = report.Rescan
 
 // The most entries that a run may be given, which is any Int from 0 up.
-pub type Limit = backlog.Limit
+pub type Limit = report.Limit
 
 // A limited run's `report`, and how many entries are still `owed`.
-pub type LimitedReport = tracker.LimitedReport
+pub type LimitedReport = report.LimitedReport
 
 // Names a routine that was registered with a world.
 pub type Reader { id: Int, tag: Tag }

@@ -5,15 +5,9 @@ part backlog_spec
 
 import ./entities { Entities, Entity }
 import ./line { Entry, Kind, Line, has_distinct_slots }
-import ./query { Query, has_no_repeats, is_in_slot_order }
+import ./query { Query }
+import ./report { Changes, Limit, Listing, Report, Rescan, has_no_repeats, is_in_slot_order }
 import ./stamps { Stamps }
-import ./tracker { Changes, Report, Rescan }
-
-// The most entries that a report may have.
-pub type Limit = Int where it >= 0
-
-// No report could have this many.
-pub const no_limit = Int.max_value()
 
 // A reader is given no entity while a removal is owed, so it never holds two that share a slot.
 // That's why the removals, like the updates, need only one entry for each slot.
@@ -133,7 +127,7 @@ fn changes_of(removals: [Entry], take updates: List<Entry>) -> Changes {
   claim result.is_in_order() and result.removed.size == removals.size
   claim result.added.size + result.changed.size == old updates.size
   claim every entity: Entity {
-    Listing.of(result, entity) == Listing.in_lines(removals, old updates, entity)
+    Listing.of(result, entity) == listing_in_lines(removals, old updates, entity)
   }
 
   updates.sort_by_int(entry => entry.entity.slot)

@@ -3,50 +3,16 @@ part of backlog
 
 // What's owed, and what's given
 
-// The lists that one entity is in, whether they're what a run found, gave or left owed.
-pub spec data Listing { removed: Bool = false, added: Bool = false, changed: Bool = false }
-
-pub spec fn Listing.of(changes: Changes, entity: Entity) -> Listing {
-  Listing {
-    removed: changes.removed.has(entity),
-    added: changes.added.has(entity),
-    changed: changes.changed.has(entity),
-  }
-}
-
 pub spec fn Backlog.owes(self, entity: Entity) -> Listing {
-  Listing.in_lines(@removals.entries, @updates.entries, entity)
+  listing_in_lines(@removals.entries, @updates.entries, entity)
 }
 
-spec fn Listing.in_lines(removals: [Entry], updates: [Entry], entity: Entity) -> Listing {
+spec fn listing_in_lines(removals: [Entry], updates: [Entry], entity: Entity) -> Listing {
   Listing {
     removed: removals.has(Entry { entity, kind: :removed }),
     added: updates.has(Entry { entity, kind: :added }),
     changed: updates.has(Entry { entity, kind: :changed }),
   }
-}
-
-// What's owed once a run's findings have joined it.
-pub spec fn Listing.joined(self, found: Listing) -> Listing {
-  left = if found.removed { Listing { removed: @removed or not @added } } else { self }
-  Listing {
-    removed: left.removed,
-    added: left.added or found.added,
-    changed: left.changed or (found.changed and not left.added),
-  }
-}
-
-// Each of these entries was either given or left, and not both, and there are no others.
-pub spec fn Listing.is_split(self, given: Listing, left: Listing) -> Bool {
-  Int(@removed) == Int(given.removed) + Int(left.removed)
-    and Int(@added) == Int(given.added) + Int(left.added)
-    and Int(@changed) == Int(given.changed) + Int(left.changed)
-}
-
-// Whether a reader that's owed this was given the entity, and hasn't since been told that it's
-// removed.
-pub spec fn Listing.is_held(self, matched_at_last_run: Bool) -> Bool {
-  @removed or (matched_at_last_run and not @added)
 }
 
 // This is `before`, once it has taken what a run found and given that run its report.

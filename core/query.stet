@@ -2,6 +2,7 @@
 import masks
 import ./column { Column, are_empty_where_vacant }
 import ./entities { Entities, Entity }
+import ./report { has_no_repeats, is_in_order_below, is_in_slot_order }
 import ./stamps { slots_per_block }
 
 // Each number is the position of a column. A vacant slot has no component, so with one column in
@@ -148,21 +149,4 @@ spec fn is_among(entity: Entity, entities: Entities, block: Int, slots: u64) -> 
 
 pub spec fn has_none_in_block(list: [Entity], entities: Entities, block: Int) -> Bool {
   every entity in list { entity.slot / 64 != block or not entities.is_alive(entity) }
-}
-
-pub spec fn has_no_repeats(list: [Entity]) -> Bool {
-  every j in 0..list.size {
-    every i in 0..j { list[i] != list[j] }
-  }
-}
-
-// So no entity is in the list twice.
-pub spec fn is_in_slot_order(list: [Entity]) -> Bool {
-  every j in 0..list.size {
-    every i in 0..j { list[i].slot < list[j].slot }
-  }
-}
-
-pub spec fn is_in_order_below(list: [Entity], limit: Int) -> Bool {
-  is_in_slot_order(list) and every entity in list { entity.slot < limit }
 }

@@ -4,39 +4,16 @@
 part tracker_spec
 
 import masks
-import ./backlog { Backlog, Limit, Listing, living_updates_fit }
+import ./backlog { Backlog, living_updates_fit }
 import ./column { Column, are_empty_where_vacant, is_stamped_if, only_sealed, stamped_membership }
 import ./entities { Entities, Entity }
 import ./own_edits { ReaderId }
-import ./query {
-  Query, collect, has_no_repeats, has_none_in_block, is_in_order_below, is_in_slot_order,
+import ./query { Query, collect, has_none_in_block }
+import ./report {
+  Changes, Limit, LimitedReport, Listing, Report, Rescan, has_no_repeats, is_in_slot_order,
 }
 import ./slot_set { SlotSet, bit_of, block_of }
 import ./stamps { Stamps, Tick, blocks_per_region, slots_per_block, slots_per_region }
-
-// What a reader is told at the start of a run.
-pub type Report = changes(Changes) | rescan(Rescan)
-
-// What a limited run is told.
-pub data LimitedReport {
-  report: Report,
-  owed: Int,  // How many entries are left for later runs.
-}
-
-// The difference since the reader's last run. A limit can put an entry off to a later run's report.
-// Handle `removed` first, since an entity that stopped matching and then matched again is both
-// removed and added.
-pub data Changes {
-  removed: List<Entity> = [],  // These were given to the reader, and have stopped matching since.
-  added: List<Entity> = [],    // These match now, and are new to the reader, or were removed first.
-  changed: List<Entity> = [],  // These matched throughout, and met the conditions on change.
-}
-
-// The stamps can't say what changed, so take it that everything did.
-pub data Rescan {
-  removed: List<Entity>,   // The reader still holds these, and they don't match now.
-  matching: List<Entity>,  // These are all that match now.
-}
 
 // The last tick of a column that the reader has seen.
 type Cursor { column: Size, since: Tick = 0 }
@@ -298,7 +275,10 @@ fn Tracker.follow_block(
             and (old self).is_written_at(columns, entity.slot)))
   }
 
-  claim if is_ordered_below(old changes, block * 64) { is_ordered_below(changes, block * 64 + 64) }
+  claim if (old changes).is_in_order_below(block * 64) {
+    changes.is_in_order_below(block * 64 + 64)
+  }
+
   claim if has_no_repeats(old changes.removed)
       and has_none_in_block(old changes.removed, entities, block) {
     has_no_repeats(changes.removed)

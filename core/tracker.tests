@@ -1,4 +1,4 @@
-import ./backlog { no_limit }
+import ./report { no_limit }
 
 // Three regions, in which every entity has a component in each of three columns.
 fn full_world() -> (Entities, List<Column>) {

@@ -180,16 +180,6 @@ spec fn Tracker.needs_rescan(self, columns: [Column]) -> Bool {
   @progress is :rescan_requested or (@progress is :following and @is_too_old(columns))
 }
 
-internal spec fn Changes.is_in_order(self) -> Bool {
-  has_no_repeats(@removed) and is_in_slot_order(@added) and is_in_slot_order(@changed)
-}
-
-// It has as many entries as the limit allows, or fewer if that's all there were.
-internal spec fn Changes.fills(self, limit: Int, still_owed: Int) -> Bool {
-  size = @removed.size + @added.size + @changed.size
-  size == limit or (size < limit and still_owed == 0)
-}
-
 // What a run should find
 
 spec fn Tracker.should_find(self, report: Report, columns: [Column], entities: Entities) -> Bool {
@@ -485,7 +475,7 @@ spec fn Tracker.has_followed(
 ) -> Bool {
   @only_learned(start)
     and @despawned.is_empty()
-    and is_ordered_below(changes, block * 64)
+    and changes.is_in_order_below(block * 64)
     and has_no_repeats(changes.removed)
     and (every slot: u32 {
       @known.contains(slot)
@@ -504,8 +494,4 @@ spec fn Tracker.has_followed(
           and not changes.changed.has(entity)
       }
     }
-}
-
-spec fn is_ordered_below(changes: Changes, limit: Int) -> Bool {
-  is_in_order_below(changes.added, limit) and is_in_order_below(changes.changed, limit)
 }
