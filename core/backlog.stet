@@ -26,25 +26,25 @@ pub fn Backlog.new() -> Backlog {
 
 pub fn Backlog.size(self) -> Int { @removals.size + @updates.size }
 
-// Takes what a run found, and returns what it's given.
-pub fn Backlog.report(edit self, take found: Report, limit: Limit) -> Report {
+// Turns what a run found into the report that it's given, and keeps the rest as owed.
+pub fn Backlog.make_report(edit self, take found: Report, limit: Limit) -> Report {
   proved require @can_take(found)
-  claim @gave(result, limit, old self, found)
+  claim @made_report(result, limit, old self, found)
 
   // It looks inside no block, so an owed entry doesn't make a run visit one.
   claim Query.slots_matching never called
   claim Stamps.slots_touched never called
 
   match take found {
-    :changes(changes) => :changes(@pass(changes, limit))
-    :rescan(rescan) => :rescan(@settle(rescan))
+    :changes(changes) => :changes(@join_and_serve(changes, limit))
+    :rescan(rescan) => :rescan(@empty_into_rescan(rescan))
   }
 }
 
 // Adds what a run found to what's owed, and takes out as much as the limit allows.
-fn Backlog.pass(edit self, take found: Changes, limit: Limit) -> Changes {
+fn Backlog.join_and_serve(edit self, take found: Changes, limit: Limit) -> Changes {
   proved require @can_take(:changes(found))
-  claim @passed(result, limit, old self, found)
+  claim @joined_and_served(result, limit, old self, found)
 
   if @size() == 0 and found.removed.size + found.added.size + found.changed.size <= limit {
     return found
@@ -55,15 +55,15 @@ fn Backlog.pass(edit self, take found: Changes, limit: Limit) -> Changes {
   @join_updates(found.added, found.changed)
   proof stays_in_turn((old @updates).entries, found.removed, kept, @updates.entries)
   spec joined = self
-  given = @give(limit)
+  given = @serve_from_front(limit)
   proof serves_in_order(old self, found.removed, joined, given, self)
   given
 }
 
 // Drops all that's owed, for a rescan, which has to remove what the reader holds and doesn't match.
-fn Backlog.settle(edit self, take found: Rescan) -> Rescan {
+fn Backlog.empty_into_rescan(edit self, take found: Rescan) -> Rescan {
   proved require @can_take(:rescan(found))
-  claim @settled(result, old self, found)
+  claim @emptied_into_rescan(result, old self, found)
 
   if @size() == 0 { return found }
 
@@ -108,7 +108,8 @@ fn Backlog.join_updates(edit self, added: [Entity], changed: [Entity]) {
   push_by_slot(edit @updates, entries_of(added, :added) + entries_of(newly_changed, :changed))
 }
 
-fn Backlog.give(edit self, limit: Limit) -> Changes {
+// Takes as many entries out of the lines as the limit allows, removals first.
+fn Backlog.serve_from_front(edit self, limit: Limit) -> Changes {
   claim result.is_in_order() and result.fills(limit, @size())
   claim every entity: Entity {
     (old self).owes(entity).is_split(Listing.of(result, entity), @owes(entity))

@@ -16,14 +16,27 @@ spec fn listing_in_lines(removals: [Entry], updates: [Entry], entity: Entity) ->
 }
 
 // This is `before`, once it has taken what a run found and given that run its report.
-pub spec fn Backlog.gave(self, report: Report, limit: Int, before: Backlog, found: Report) -> Bool {
+pub spec fn Backlog.made_report(
+  self,
+  report: Report,
+  limit: Int,
+  before: Backlog,
+  found: Report,
+) -> Bool {
   match found {
-    :changes(changes) => report is :changes(given) and @passed(given, limit, before, changes)
-    :rescan(rescan) => report is :rescan(given) and @settled(given, before, rescan)
+    :changes(changes) =>
+      report is :changes(given) and @joined_and_served(given, limit, before, changes)
+    :rescan(rescan) => report is :rescan(given) and @emptied_into_rescan(given, before, rescan)
   }
 }
 
-spec fn Backlog.passed(self, given: Changes, limit: Int, before: Backlog, found: Changes) -> Bool {
+spec fn Backlog.joined_and_served(
+  self,
+  given: Changes,
+  limit: Int,
+  before: Backlog,
+  found: Changes,
+) -> Bool {
   given.is_in_order()
     and given.fills(limit, @size())
     and @served_in_order(given, before, found.removed)
@@ -33,7 +46,7 @@ spec fn Backlog.passed(self, given: Changes, limit: Int, before: Backlog, found:
     }
 }
 
-spec fn Backlog.settled(self, given: Rescan, before: Backlog, found: Rescan) -> Bool {
+spec fn Backlog.emptied_into_rescan(self, given: Rescan, before: Backlog, found: Rescan) -> Bool {
   @size() == 0
     and has_no_repeats(given.removed)
     and given.matching == found.matching

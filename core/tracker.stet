@@ -106,7 +106,7 @@ pub fn Tracker.read(
 
   found = @find(edit columns, entities)
   proof finds_what_fits(old self, found, old columns, entities)
-  report = @backlog.report(found, limit)
+  report = @backlog.make_report(found, limit)
   LimitedReport { report, owed: @backlog.size() }
 }
 
