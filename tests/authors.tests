@@ -1,31 +1,5 @@
-import ticks { Changes, Condition, Despawned, Entity, LimitedReport, Reader, Rescan, Unregistered }
-import ./scene { Scene }
-
-// Spawns an entity that has a position, and no shape.
-fn Scene.place(edit self) -> Entity {
-  entity = @world.spawn()
-  @move(entity)
-  entity
-}
-
-fn Scene.place_three(edit self) -> (Entity, Entity, Entity) { (@place(), @place(), @place()) }
-
-// Registers a reader, and has it run once.
-fn Scene.reader_of(edit self, query: [Condition]) -> Reader {
-  reader = @world.register(query)
-  _ = @world.read(reader)
-  reader
-}
-
-fn Scene.position_reader(edit self) -> Reader { @reader_of([:changed(@positions.id)]) }
-
-fn Scene.move_as(edit self, author: Reader, entity: Entity) {
-  expect @positions.change_as(edit @world, author, entity, (edit x) => x = 10)
-}
-
-fn Scene.reshape_as(edit self, author: Reader, entity: Entity) {
-  @shapes.set_as(edit @world, author, entity, "ball")
-}
+import ticks { Changes, Despawned, Rescan, Unregistered }
+import ./scene { Aground, Scene, gives }
 
 test "an author's edits are made, and don't come back to it" {
   var scene = Scene.new()
@@ -34,7 +8,7 @@ test "an author's edits are made, and don't come back to it" {
   for entity in [a, b] { scene.move(entity) }
   expect scene.changes(reader) == Changes { changed: [a, b] }
   scene.positions.set_as(edit scene.world, reader, a, 10)
-  scene.move_as(reader, b)
+  scene.change_position_as(reader, b)
   expect [a, b].all(entity => scene.positions.get(scene.world, entity) == 10)
   expect scene.changes(reader) == Changes {}
   scene.move(a)
@@ -45,8 +19,8 @@ test "two authors with the same query are given each other's edits" {
   var scene = Scene.new()
   (a, b, _) = scene.place_three()
   (first, second) = (scene.position_reader(), scene.position_reader())
-  scene.move_as(first, a)
-  scene.move_as(second, b)
+  scene.change_position_as(first, a)
+  scene.change_position_as(second, b)
   expect scene.changes(first) == Changes { changed: [b] }
   expect scene.changes(second) == Changes { changed: [a] }
 }
@@ -66,7 +40,7 @@ test "an author's edits don't meet its any_changed" {
   var scene = Scene.new()
   (a, b, c) = scene.place_three()
   reader = scene.reader_of([:any_changed([scene.positions.id, scene.shapes.id])])
-  scene.move_as(reader, a)
+  scene.change_position_as(reader, a)
   scene.reshape_as(reader, b)
   scene.move(c)
   expect scene.changes(reader) == Changes { changed: [c] }
@@ -76,10 +50,9 @@ test "an author isn't owed its edits, and a rescan still lists them" {
   var scene = Scene.new()
   (a, b, c) = scene.place_three()
   reader = scene.position_reader()
-  for entity in [a, b, c] { scene.move_as(reader, entity) }
-  expect scene.world.read_at_most(reader, 0)
-    == LimitedReport { report: :changes(Changes {}), owed: 0 }
-  scene.move_as(reader, a)
+  for entity in [a, b, c] { scene.change_position_as(reader, entity) }
+  expect scene.world.read_at_most(reader, 0) == gives(Changes {}, owed: 0)
+  scene.change_position_as(reader, a)
   scene.world.request_rescan(reader)
   expect scene.world.read(reader) == :rescan(Rescan { removed: [], matching: [a, b, c] })
 }
@@ -124,7 +97,7 @@ test "an author's edits age another reader as any would, through two wraps" {
   (a, b, c) = scene.place_three()
   (first, second) = (scene.position_reader(), scene.position_reader())
   for _ in 0..140_000 {
-    scene.move_as(first, a)
+    scene.change_position_as(first, a)
     expect scene.changes(first) == Changes {}
   }
 
@@ -134,11 +107,11 @@ test "an author's edits age another reader as any would, through two wraps" {
 test "a clamp visits each entity that stands still once" {
   var scene = Scene.new()
   crowd = List.filled_by(1000, _ => scene.place())
-  clamp = scene.world.register([:changed(scene.positions.id)])
+  clamp = scene.fresh_position_reader()
   for frame in 0..100 {
     changes = scene.changes(clamp)
     expect changes == if frame == 0 { Changes { added: crowd } } else { Changes {} }
-    for entity in changes.added + changes.changed { scene.move_as(clamp, entity) }
+    for entity in changes.added + changes.changed { scene.change_position_as(clamp, entity) }
   }
 }
 
@@ -149,9 +122,9 @@ test "an author's edit doesn't hide another, before it or after it" {
   (others_turn, is_named, ticks_between) = (each(0..3), each(true, false), each(true, false))
   for turn in 0..3 {
     if turn != others_turn {
-      for entity in [a, b] { scene.move_as(reader, entity) }
+      for entity in [a, b] { scene.change_position_as(reader, entity) }
     } else if is_named {
-      scene.move_as(other, a)
+      scene.change_position_as(other, a)
     } else {
       scene.move(a)
     }
@@ -192,9 +165,8 @@ test "what an author is owed keeps its place when it edits that entity" {
   scene.move(c)
   expect scene.world.read_at_most(reader, 0).owed == 1
   scene.move(a)
-  scene.move_as(reader, c)
-  expect scene.world.read_at_most(reader, 1)
-    == LimitedReport { report: :changes(Changes { changed: [c] }), owed: 1 }
+  scene.change_position_as(reader, c)
+  expect scene.world.read_at_most(reader, 1) == gives(Changes { changed: [c] }, owed: 1)
   expect scene.changes(reader) == Changes { changed: [a] }
 }
 
@@ -205,23 +177,21 @@ test "being an author doesn't end a sleep, or hide an edit from the start of one
   scene.move(b)
   ticks = each(60_000, 60_001, 70_000)
   for _ in 1..ticks {
-    scene.move_as(sleeper, a)
+    scene.change_position_as(sleeper, a)
     expect scene.changes(busy).changed.has(a)
   }
 
-  for entity in [b, c] { scene.move_as(sleeper, entity) }
+  for entity in [b, c] { scene.change_position_as(sleeper, entity) }
   if ticks == 60_000 {
     expect scene.changes(sleeper) == Changes { changed: [b] }
   } else {
     expect scene.world.read(sleeper) == :rescan(Rescan { removed: [], matching: [a, b, c] })
   }
 
-  scene.move_as(sleeper, b)
+  scene.change_position_as(sleeper, b)
   scene.move(a)
   expect scene.changes(sleeper) == Changes { changed: [a] }
 }
-
-data Aground {}
 
 test "an edit that fails halfway is reported to all but its author" {
   var scene = Scene.new()

@@ -1,21 +1,10 @@
-import ticks { Changes, Entity, LimitedReport, Reader, Rescan, Unregistered }
-import ./scene { Scene }
-
-// Five entities in rising slots, and a reader of "position changed" that has never run.
-fn five() -> (Scene, Reader, [Entity; 5]) {
-  var scene = Scene.new()
-  entities = [scene.spawn(), scene.spawn(), scene.spawn(), scene.spawn(), scene.spawn()]
-  reader = scene.world.register([:changed(scene.positions.id)])
-  (scene, reader, entities)
-}
-
-fn gives(changes: Changes, owed: Int) -> LimitedReport {
-  LimitedReport { report: :changes(changes), owed }
-}
+import ticks { Changes, Rescan, Unregistered }
+import ./scene { Scene, gives, gives_rescan }
 
 test "a first run owes all that matches, and never mentions one that goes before its turn" {
-  (start, reader, [a, b, c, d, e]) = five()
-  var scene = start
+  var scene = Scene.new()
+  (a, b, c, d, e) = scene.spawn_five()
+  reader = scene.fresh_position_reader()
   expect scene.world.read_at_most(reader, 0) == gives(Changes {}, owed: 5)
   expect scene.world.read_at_most(reader, 2) == gives(Changes { added: [a, b] }, owed: 3)
   scene.move(a)
@@ -26,9 +15,9 @@ test "a first run owes all that matches, and never mentions one that goes before
 }
 
 test "entities that keep changing take turns" {
-  (start, reader, [a, b, c, d, e]) = five()
-  var scene = start
-  _ = scene.changes(reader)
+  var scene = Scene.new()
+  (a, b, c, d, e) = scene.spawn_five()
+  reader = scene.position_reader()
   for turn in [[a, b], [c, d], [a, e], [b, c]] {
     for entity in [a, b, c, d, e] { scene.move(entity) }
     expect scene.world.read_at_most(reader, 2) == gives(Changes { changed: copy turn[..] }, owed: 3)
@@ -36,9 +25,9 @@ test "entities that keep changing take turns" {
 }
 
 test "an owed change becomes a removal, and a newcomer in its slot goes to the back" {
-  (start, reader, [a, _, _, _, e]) = five()
-  var scene = start
-  _ = scene.changes(reader)
+  var scene = Scene.new()
+  (a, _, _, _, e) = scene.spawn_five()
+  reader = scene.position_reader()
   scene.move(a)
   scene.move(e)
   expect scene.world.read_at_most(reader, 0) == gives(Changes {}, owed: 2)
@@ -51,9 +40,9 @@ test "an owed change becomes a removal, and a newcomer in its slot goes to the b
 }
 
 test "removed and added are two entries, and the removal isn't told twice" {
-  (start, reader, [_, b, _, _, _]) = five()
-  var scene = start
-  _ = scene.changes(reader)
+  var scene = Scene.new()
+  (_, b, _, _, _) = scene.spawn_five()
+  reader = scene.position_reader()
   scene.remove_position(b)
   scene.move(b)
   expect scene.world.read_at_most(reader, 1) == gives(Changes { removed: [b] }, owed: 1)
@@ -62,8 +51,9 @@ test "removed and added are two entries, and the removal isn't told twice" {
 }
 
 test "an entity that stops matching and starts again loses its place in line" {
-  (start, reader, [a, b, c, d, e]) = five()
-  var scene = start
+  var scene = Scene.new()
+  (a, b, c, d, e) = scene.spawn_five()
+  reader = scene.fresh_position_reader()
   _ = scene.world.read_at_most(reader, 0)
   scene.remove_position(a)
   scene.move(a)
@@ -72,21 +62,22 @@ test "an entity that stops matching and starts again loses its place in line" {
 }
 
 test "a rescan ignores the limit, and removes only what the reader still holds" {
-  (start, reader, [a, b, c, d, e]) = five()
-  var scene = start
+  var scene = Scene.new()
+  (a, b, c, d, e) = scene.spawn_five()
+  reader = scene.fresh_position_reader()
   expect scene.world.read_at_most(reader, 3) == gives(Changes { added: [a, b, c] }, owed: 2)
   for entity in [d, b, a] { scene.world.despawn(entity) }
   expect scene.world.read_at_most(reader, 1) == gives(Changes { removed: [a] }, owed: 2)
   scene.world.request_rescan(reader)
   expect scene.world.read_at_most(reader, 1)
-    == LimitedReport { report: :rescan(Rescan { removed: [b], matching: [c, e] }), owed: 0 }
+    == gives_rescan(Rescan { removed: [b], matching: [c, e] })
   expect scene.world.read_at_most(reader, 1) == gives(Changes {}, owed: 0)
 }
 
 test "a rescan drops an owed removal if the entity matches again" {
-  (start, reader, [a, b, c, d, e]) = five()
-  var scene = start
-  _ = scene.changes(reader)
+  var scene = Scene.new()
+  (a, b, c, d, e) = scene.spawn_five()
+  reader = scene.position_reader()
   for entity in [a, b] { scene.remove_position(entity) }
   scene.move(b)
   expect scene.world.read_at_most(reader, 0).owed == 3
@@ -97,9 +88,10 @@ test "a rescan drops an owed removal if the entity matches again" {
 }
 
 test "what's owed outlasts the counter's wraps, and isn't taken from another reader" {
-  (start, first, [a, _, _, d, e]) = five()
-  var scene = start
-  second = scene.world.register([:changed(scene.positions.id)])
+  var scene = Scene.new()
+  (a, _, _, d, e) = scene.spawn_five()
+  first = scene.fresh_position_reader()
+  second = scene.fresh_position_reader()
   expect scene.changes(first) == scene.changes(second)
   scene.move(d)
   scene.move(e)
@@ -115,8 +107,9 @@ test "what's owed outlasts the counter's wraps, and isn't taken from another rea
 }
 
 test "a reader that's owed something oversleeps just when any other would" {
-  (start, sleeper, [a, b, c, d, e]) = five()
-  var scene = start
+  var scene = Scene.new()
+  (a, b, c, d, e) = scene.spawn_five()
+  sleeper = scene.fresh_position_reader()
   busy = scene.renderer()
   _ = scene.world.read_at_most(sleeper, 1)
   ticks = each(60_000, 60_001)
@@ -127,17 +120,16 @@ test "a reader that's owed something oversleeps just when any other would" {
 
   expect scene.world.read_at_most(sleeper, 1)
     == if ticks == 60_001 {
-      LimitedReport { report: :rescan(Rescan { removed: [], matching: [a, b, c, d, e] }), owed: 0 }
+      gives_rescan(Rescan { removed: [], matching: [a, b, c, d, e] })
     } else {
       gives(Changes { added: [b] }, owed: 4)
     }
 }
 
 test "edits on either side of a limited run don't meet two conditions on change" {
-  (start, _, [a, b, c, _, _]) = five()
-  var scene = start
-  reader = scene.world.register([:changed(scene.positions.id), :changed(scene.shapes.id)])
-  _ = scene.changes(reader)
+  var scene = Scene.new()
+  (a, b, c, _, _) = scene.spawn_five()
+  reader = scene.reader_of([:changed(scene.positions.id), :changed(scene.shapes.id)])
   for entity in [a, b, c] { scene.move(entity) }
   for entity in [a, b] { scene.reshape(entity) }
   expect scene.world.read_at_most(reader, 1) == gives(Changes { changed: [a] }, owed: 1)
@@ -146,8 +138,9 @@ test "edits on either side of a limited run don't meet two conditions on change"
 }
 
 test "a limit can be as large as any Int, but the reader has to be registered" {
-  (start, reader, [a, b, c, d, e]) = five()
-  var scene = start
+  var scene = Scene.new()
+  (a, b, c, d, e) = scene.spawn_five()
+  reader = scene.fresh_position_reader()
   _ = scene.world.read_at_most(reader, 0)
   expect scene.world.read_at_most(reader, Int.max_value())
     == gives(Changes { added: [a, b, c, d, e] }, owed: 0)

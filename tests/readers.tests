@@ -1,5 +1,5 @@
 import ticks { Changes, Rescan, Table, Unregistered }
-import ./scene { Scene }
+import ./scene { Aground, Scene }
 
 test "a reader starts with all that matches, and is then given only what changed" {
   var scene = Scene.new()
@@ -13,8 +13,6 @@ test "a reader starts with all that matches, and is then given only what changed
   scene.reshape(gull)
   expect scene.changes(reader) == Changes { changed: [tern] }
 }
-
-data Aground {}
 
 test "an edit that fails halfway is still reported" {
   var scene = Scene.new()

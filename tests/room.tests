@@ -88,8 +88,7 @@ test "emptying a block and using it again alters no component and no report" {
   var scene = Scene.new()
   crowd = List.filled_by(65, _ => scene.world.spawn())
   for slot, entity in crowd { scene.positions.set(edit scene.world, entity, slot) }
-  reader = scene.world.register([:changed(scene.positions.id)])
-  _ = scene.changes(reader)
+  reader = scene.position_reader()
 
   for entity in crowd[..63] { scene.remove_position(entity) }
   expect scene.positions.get(scene.world, crowd[63]) == 63
@@ -106,10 +105,8 @@ test "emptying a block and using it again alters no component and no report" {
 
 test "a snapshot keeps a component whose room has gone to another entity" {
   var scene = Scene.new()
-  a = scene.world.spawn()
-  scene.positions.set(edit scene.world, a, 1)
-  reader = scene.world.register([:changed(scene.positions.id)])
-  _ = scene.changes(reader)
+  a = scene.place()
+  reader = scene.position_reader()
   snapshot = copy scene
 
   scene.world.despawn(a)

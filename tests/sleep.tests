@@ -1,5 +1,5 @@
 import ticks { Changes, Condition, Entity, LimitedReport, Reader, Report, Rescan }
-import ./scene { Scene }
+import ./scene { Scene, gives, gives_rescan }
 
 // Makes the positions tick, by moving an entity and running a reader that has to see each move.
 fn keep_moving(edit scene: Scene, busy: Reader, entity: Entity, times: Size) {
@@ -43,9 +43,8 @@ test "edits don't age a reader that doesn't watch them, or that has yet to run" 
   var scene = Scene.new()
   gull = scene.spawn()
   busy = scene.renderer()
-  late = scene.world.register([:changed(scene.positions.id)])
-  sleeper = scene.world.register([:changed(scene.shapes.id), :present(scene.positions.id)])
-  _ = scene.changes(sleeper)
+  late = scene.fresh_position_reader()
+  sleeper = scene.reader_of([:changed(scene.shapes.id), :present(scene.positions.id)])
   scene.reshape(gull)
   keep_moving(edit scene, busy, gull, 70_000)
   expect scene.changes(sleeper) == Changes { changed: [gull] }
@@ -65,7 +64,7 @@ test "the runs of a reader that doesn't follow a table don't make it tick" {
   var scene = Scene.new()
   gull = scene.spawn()
   sleeper = scene.world.register([:changed(scene.shapes.id)])
-  busy = scene.world.register([:changed(scene.positions.id)])
+  busy = scene.fresh_position_reader()
   expect scene.changes(sleeper) == scene.changes(busy)
   for _ in 0..70_000 {
     scene.remove_shape(gull)
@@ -83,8 +82,7 @@ fn sleep_through(
   ticks: Size,
   stir: fn(edit Scene),
 ) -> Report {
-  (busy, sleeper) = (scene.world.register(query), scene.world.register(query))
-  _ = scene.changes(sleeper)
+  (busy, sleeper) = (scene.world.register(query), scene.reader_of(query))
   for _ in 0..ticks {
     stir(edit scene)
     _ = scene.changes(busy)
@@ -153,44 +151,40 @@ type Level { scene: Scene, checker: Reader, mesher: Reader, loaded: List<Entity>
 
 fn Level.new() -> Level {
   var scene = Scene.new()
-  mesher = scene.world.register([:changed(scene.positions.id)])
-  checker = scene.world.register([:changed(scene.positions.id)])
-  _ = scene.changes(mesher)
+  mesher = scene.position_reader()
+  checker = scene.fresh_position_reader()
   Level { scene, checker, mesher }
 }
 
 fn Level.load(edit self, count: Size, checks_each: Bool) {
   for _ in 0..count {
-    entity = @scene.world.spawn()
-    @scene.move(entity)
-    @loaded.push(entity)
+    @loaded.push(@scene.place())
     if checks_each { _ = @scene.changes(@checker) }
   }
 }
 
 fn Level.mesh(edit self, limit: Size) -> LimitedReport { @scene.world.read_at_most(@mesher, limit) }
 
-fn Level.first_hundred(self) -> Report { :changes(Changes { added: copy @loaded[..100] }) }
+fn Level.first_hundred(self) -> Changes { Changes { added: copy @loaded[..100] } }
 
 test "one frame can use up a limited reader's sleep" {
   var level = Level.new()
   (count, limit) = each((100_000, 100), (60_001, 0))
   level.load(count, checks_each: true)
-  expect level.mesh(limit)
-    == LimitedReport { report: :rescan(Rescan { removed: [], matching: level.loaded }), owed: 0 }
+  expect level.mesh(limit) == gives_rescan(Rescan { removed: [], matching: level.loaded })
 }
 
 test "a run of 0 in every 60,000 ticks keeps a reader's limit through a load" {
   var level = Level.new()
   level.load(60_000, checks_each: true)
-  expect level.mesh(0) == LimitedReport { report: :changes(Changes {}), owed: 60_000 }
+  expect level.mesh(0) == gives(Changes {}, owed: 60_000)
   level.load(40_000, checks_each: true)
-  expect level.mesh(100) == LimitedReport { report: level.first_hundred(), owed: 99_900 }
+  expect level.mesh(100) == gives(level.first_hundred(), owed: 99_900)
 }
 
 test "running the other reader once, after a load, keeps a reader's limit" {
   var level = Level.new()
   level.load(100_000, checks_each: false)
   expect level.scene.changes(level.checker) == Changes { added: level.loaded }
-  expect level.mesh(100) == LimitedReport { report: level.first_hundred(), owed: 99_900 }
+  expect level.mesh(100) == gives(level.first_hundred(), owed: 99_900)
 }
