@@ -170,6 +170,19 @@ test "what an author is owed keeps its place when it edits that entity" {
   expect scene.changes(reader) == Changes { changed: [a] }
 }
 
+test "a snapshot has its own copy of what an author is owed and has edited" {
+  var scene = Scene.new()
+  (a, b, c) = scene.place_three()
+  reader = scene.position_reader()
+  for entity in [b, c] { scene.move(entity) }
+  expect scene.world.read_at_most(reader, 1) == gives(Changes { changed: [b] }, owed: 1)
+  scene.change_position_as(reader, a)
+  var snapshot = copy scene
+  scene.move(a)
+  expect scene.changes(reader) == Changes { changed: [a, c] }
+  expect snapshot.changes(reader) == Changes { changed: [c] }
+}
+
 test "being an author doesn't end a sleep, or hide an edit from the start of one" {
   var scene = Scene.new()
   (a, b, c) = scene.place_three()

@@ -1,3 +1,5 @@
+import sim
+import tasks
 import ticks { Changes, Rescan, Unregistered }
 import ./scene { Scene, gives, gives_rescan }
 
@@ -146,4 +148,16 @@ test "a limit can be as large as any Int, but the reader has to be registered" {
     == gives(Changes { added: [a, b, c, d, e] }, owed: 0)
   scene.world.unregister(reader)
   expect scene.world.read_at_most(reader, 1) fails Unregistered {}
+}
+
+test "a negative limit panics" {
+  var scene = Scene.new()
+  _ = scene.place()
+  reader = scene.fresh_position_reader()
+  limit = each(-1, Int.min_value())
+  sim.allow_panics(1)
+  expect tasks.isolated(() => {
+    var world = copy scene.world
+    world.read_at_most(reader, limit)
+  }) fails tasks.StopReport { .. }
 }

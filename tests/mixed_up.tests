@@ -1,4 +1,4 @@
-// Pairs a table or a reader with a world that isn't its own.
+// Pairs a table, a reader or an entity with a world that isn't its own.
 import sim
 import tasks
 import ticks { Changes, Entity, Table, Unregistered, World }
@@ -106,6 +106,24 @@ test "two copies can't swap tables after they always moved opposite entities" {
   expect_refused(scene.positions, snapshot.world, gull)
 }
 
+test "a table that's out of step panics, even if the author isn't registered either" {
+  var scene = Scene.new()
+  stale = copy scene.positions
+  gull = scene.place()
+  stranger = scene.position_reader()
+  scene.world.unregister(stranger)
+  is_set = each(true, false)
+  sim.allow_panics(1)
+  expect tasks.isolated(() => {
+    var xs = copy stale, world = copy scene.world
+    if is_set {
+      xs.set_as(edit world, stranger, gull, 2)
+    } else {
+      _ = xs.change_as(edit world, stranger, gull, (edit x) => x = 2)
+    }
+  }) fails tasks.StopReport { .. }
+}
+
 test "a query can't name another world's table" {
   scene = Scene.new()
   other = if each(true, false) { Scene.new().world } else { World.new() }
@@ -128,4 +146,13 @@ test "a reader can't consume the changes of one in another world, or in another 
   expect other.world.request_rescan(stranger) fails Unregistered {}
   expect not other.world.unregister(stranger)
   expect other.changes(reader) == Changes { added: [gull] }
+}
+
+test "another world's entity names the one that has its slot and generation" {
+  var scene = Scene.new(), other = Scene.new()
+  (a, stranger) = (scene.place(), other.place())
+  reader = scene.position_reader()
+  scene.positions.set(edit scene.world, stranger, 7)
+  expect scene.positions.get(scene.world, a) == 7
+  expect scene.changes(reader) == Changes { changed: [a] }
 }

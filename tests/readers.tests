@@ -95,6 +95,18 @@ test "any_changed hears of every table in its list, and of nothing if that's emp
   expect scene.changes(empty) == Changes {}
 }
 
+test "a query can repeat a condition, or watch a component that has to be absent" {
+  var scene = Scene.new()
+  a = scene.place()
+  repeats = scene.reader_of([:changed(scene.positions.id), :changed(scene.positions.id)])
+  shapeless = scene.reader_of([:absent(scene.shapes.id), :any_changed([scene.shapes.id])])
+  scene.move(a)
+  scene.reshape(a)
+  scene.remove_shape(a)
+  expect scene.changes(repeats) == Changes { changed: [a] }
+  expect scene.changes(shapeless) == Changes { removed: [a], added: [a] }
+}
+
 test "a reader can ask for one rescan" {
   var scene = Scene.new()
   (gull, tern) = (scene.spawn(), scene.spawn())
@@ -102,6 +114,16 @@ test "a reader can ask for one rescan" {
   scene.world.despawn(gull)
   scene.world.request_rescan(reader)
   expect scene.world.read(reader) == :rescan(Rescan { removed: [gull], matching: [tern] })
+  expect scene.changes(reader) == Changes {}
+}
+
+test "asking twice before a first run gives one rescan, which removes nothing" {
+  var scene = Scene.new()
+  (a, b) = (scene.place(), scene.place())
+  reader = scene.fresh_position_reader()
+  scene.world.despawn(b)
+  for _ in 0..2 { scene.world.request_rescan(reader) }
+  expect scene.world.read(reader) == :rescan(Rescan { removed: [], matching: [a] })
   expect scene.changes(reader) == Changes {}
 }
 
@@ -126,4 +148,18 @@ test "a copy of a world and its tables is a snapshot, with its readers' places" 
   scene.world.despawn(gull)
   expect scene.changes(reader) == Changes { removed: [gull] }
   expect snapshot.changes(reader) == Changes { changed: [gull] }
+}
+
+test "the errors say what went wrong" {
+  var scene = Scene.new()
+  a = scene.place()
+  reader = scene.position_reader()
+  scene.world.despawn(a)
+  scene.world.unregister(reader)
+
+  var messages = List<Text>()
+  scene.positions.set(edit scene.world, a, 1) catch e { messages.push("{e}") }
+  scene.world.request_rescan(reader) catch e { messages.push("{e}") }
+  expect messages
+    == ["entity 0v0 has been despawned", "the reader isn't registered with this world"]
 }
