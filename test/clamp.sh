@@ -1,27 +1,19 @@
 #!/bin/sh
-# Tests the clamp in README.md, which users copy into their own routines.
+# Tests the clamp in README.md, which users copy into their own routines. test/readme.sh checks
+# what it prints.
 set -eu
 mkdir -p tmp
 folder=$(mktemp -d tmp/clamp.XXXXXX)
 trap 'rm -rf "$folder"' EXIT
 
-# Prints the block in this language from the clamp's section.
-block() {
-  sed -n "/^## Skipping a routine's own edits/,/^## /p" README.md \
-    | sed -n "/^\`\`\`$1\$/,/^\`\`\`\$/p" | sed '/^```/d; s|game/ticks|ticks|'
-}
-
-block stet > "$folder/example.stet"
-stet build "$folder/example.stet" --dev -o "$folder/example"
-"$folder/example" > "$folder/printed"
-block text | diff - "$folder/printed"
+section() { sed -n "/^## Skipping a routine's own edits/,/^## /p" README.md; }
 
 # The routine is the rest of the example's frame from its `read` on, without the printing.
 cat > "$folder/routine.stet" <<END
 import ticks { Reader, Table, World }
 
 pub fn run_clamp(edit world: World, edit positions: Table<Int>, clamp: Reader) {
-$(block stet | sed -n '/world\.read(clamp)/,/^  }$/p' | sed '$d; /Console\.print/d; s/^  //')
+$(section | sed -n '/world\.read(clamp)/,/^  }$/p' | sed '$d; /Console\.print/d; s/^  //')
 }
 END
 
