@@ -27,7 +27,7 @@ pub fn Table.has(self, world: World, entity: Entity) -> Bool {
   claim result == world.has(@id, entity)
 
   @check_world(world)
-  world.is_alive(entity) and world.columns[@id.column].present.has(entity.slot)
+  world.has_component(@id, entity)
 }
 
 // Lends a component to be read, which isn't a change.
@@ -60,6 +60,7 @@ pub inline fn Table.change<T: Owned, E>(
 
   claim @keeps_values(old self, world, but: entity)
 
+  @check_world(world)
   @change_with(edit world, none, entity, update)
 }
 
@@ -102,6 +103,7 @@ pub fn Table.set(edit self, edit world: World, entity: Entity, take component: T
   claim if succeeds { identical(@value_of(entity), some(component)) }
   claim @keeps_values(old self, world, but: entity)
 
+  @check_world(world)
   @set_with(edit world, none, entity, component)
 }
 
@@ -163,6 +165,14 @@ pub fn Table.drop_despawned(edit self, edit world: World) {
 
 // Helpers for the calls above
 
+// Every public call starts with this check, so a table that's out of step panics whatever else is
+// wrong with the call, such as its author.
+fn Table.check_world(self, world: World) {
+  if world.ledgers.get(@id.column)?.fingerprint != @fingerprint { panic(out_of_step) }
+}
+
+// The work of `change` and `change_as`, once they've made their checks. An author is checked there
+// and not here, so that `change` can't fail with `Unregistered`.
 inline fn Table.change_with<T: Owned, E>(
   edit self,
   edit world: World,
@@ -170,13 +180,16 @@ inline fn Table.change_with<T: Owned, E>(
   entity: Entity,
   update: fn(edit T) fails E,
 ) -> Bool fails E {
-  if not @has(world, entity) { return false }
+  proved require @id.column < world.columns.size
+
+  if not world.has_component(@id, entity) { return false }
   world.write(@id, entity, author)
   @note_edit(edit world, :wrote(entity))
   update(edit @stored(entity))
   true
 }
 
+// The same for `set` and `set_as`.
 inline fn Table.set_with(
   edit self,
   edit world: World,
@@ -184,9 +197,9 @@ inline fn Table.set_with(
   entity: Entity,
   take component: T,
 ) fails Despawned {
+  proved require @id.column < world.columns.size
   proved require if author is some(reader) { world.is_registered(reader) }
 
-  @check_world(world)
   if not world.is_alive(entity) { fail Despawned { entity } }
 
   // This has to come first, since the slot may be an orphan's. The test saves most sets a call.
@@ -194,11 +207,6 @@ inline fn Table.set_with(
   @components.put(entity.slot, component)
   world.write(@id, entity, author)
   @note_edit(edit world, :wrote(entity))
-}
-
-// Every call makes this check before it reads or changes anything.
-fn Table.check_world(self, world: World) {
-  if world.ledgers.get(@id.column)?.fingerprint != @fingerprint { panic(out_of_step) }
 }
 
 fn Table.note_edit(edit self, edit world: World, made: Edit) {

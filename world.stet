@@ -249,6 +249,12 @@ fn World.check_registered(self, reader: Reader) fails Unregistered {
   if not @trackers.has(reader) { fail Unregistered {} }
 }
 
+fn World.has_component(self, id: TableId, entity: Entity) -> Bool {
+  proved require id.column < @columns.size
+
+  @is_alive(entity) and @columns[id.column].present.has(entity.slot)
+}
+
 inline fn World.write(edit self, id: TableId, entity: Entity, author: Reader?) {
   proved require @is_alive(entity)
   proved require if author is some(reader) { @trackers.has(reader) }
