@@ -153,11 +153,11 @@ pub fn Table.remove(edit self, edit world: World, entity: Entity) -> T? {
 // matters if they take a lot of memory, or hold a file.
 pub fn Table.drop_despawned(edit self, edit world: World) {
   claim @id == old @id and identical(world, World { ..old world, ledgers: world.ledgers })
-  claim @id.column < world.ledgers.size and world.ledgers[@id.column].orphans.is_empty()
+  claim @id.column < world.ledgers.size and world.ledgers[@id.column].unfreed.is_empty()
   claim @keeps_values(old self, world, but: none)
 
   @check_world(world)
-  while world.ledgers[@id.column].orphans.pop() is some(slot) {
+  while world.ledgers[@id.column].unfreed.pop() is some(slot) {
     _ = @components.remove(slot)
     @note_edit(edit world, :emptied(slot))
   }
@@ -202,8 +202,9 @@ inline fn Table.set_with(
 
   if not world.is_alive(entity) { fail Despawned { entity } }
 
-  // This has to come first, since the slot may be an orphan's. The test saves most sets a call.
-  if not world.ledgers[@id.column].orphans.is_empty() { @drop_despawned(edit world) }
+  // The slot may still hold a despawned entity's component, and freeing that later would take the
+  // new one. There's usually nothing to free, and looking here is cheaper than making the call.
+  if not world.ledgers[@id.column].unfreed.is_empty() { @drop_despawned(edit world) }
   @components.put(entity.slot, component)
   world.write(@id, entity, author)
   @note_edit(edit world, :wrote(entity))

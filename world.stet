@@ -24,9 +24,9 @@ pub type World {
     }
   }
 
-  // Freeing an orphan never takes a living entity's component.
+  // Freeing a despawned entity's component never takes a living entity's.
   claim every at, ledger in @ledgers {
-    every slot in ledger.orphans {
+    every slot in ledger.unfreed {
       alive_column < at < @columns.size and not @columns[at].has(slot)
     }
   }
@@ -48,6 +48,8 @@ pub fn World.new() -> World {
   World {
     entities: Entities.new(),
     columns: [Column.new()],
+    // This ledger only keeps the two lists in step. No TableId names the first column, so its tag
+    // is never compared, and a fixed one means that making a world doesn't use Random.
     ledgers: [Ledger.new(Tag(0))],
     trackers: Map(),
     next_reader_id: 0,
@@ -99,11 +101,11 @@ pub fn World.despawn(edit self, entity: Entity) -> ignorable Bool {
     }
 
     invariant every at, ledger in @ledgers {
-      every slot in ledger.orphans { at != alive_column and not @columns[at].has(slot) }
+      every slot in ledger.unfreed { at != alive_column and not @columns[at].has(slot) }
     }
 
     if column.remove(entity.slot) and index != alive_column {
-      @ledgers[index].orphans.push(entity.slot)
+      @ledgers[index].unfreed.push(entity.slot)
     }
   }
 
@@ -258,7 +260,7 @@ fn World.has_component(self, id: TableId, entity: Entity) -> Bool {
 inline fn World.write(edit self, id: TableId, entity: Entity, author: Reader?) {
   proved require @is_alive(entity)
   proved require if author is some(reader) { @trackers.has(reader) }
-  proved require id.column < @ledgers.size and not @ledgers[id.column].orphans.has(entity.slot)
+  proved require id.column < @ledgers.size and not @ledgers[id.column].unfreed.has(entity.slot)
   claim @wrote(old self, id, entity, author) and @has(id, entity)
 
   if author is some(reader) and @trackers[reader].may_own(@columns, id.column, entity.slot) {

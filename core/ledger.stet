@@ -1,7 +1,11 @@
-// What a world keeps about a table besides its column, to know that table from any other.
+// What a world keeps about a table besides its column. A table and its world are separate values,
+// which gives a ledger two jobs.
 //
-// A table and its world are separate values, so nothing stops a caller from pairing one with a
-// stranger, or with an older or a newer copy of its partner. Readers would then miss its changes.
+// It knows its table from any other. Nothing stops a caller from pairing a world with a stranger,
+// or with an older or a newer copy of its table, and readers would then miss changes.
+//
+// It also lists the despawned components that have yet to be freed. A despawn can't reach the table
+// to free them, so they wait for its next `set` or `drop_despawned`.
 import splitmix
 import ./entities { Entity }
 
@@ -22,11 +26,11 @@ pub type Ledger {
   pub readonly tag: Tag,
   pub readonly fingerprint: Fingerprint,
   // The slots whose entity is gone but whose component is still in the table.
-  pub orphans: List<u32>,
+  pub unfreed: List<u32>,
 }
 
 pub fn Ledger.new(tag: Tag) -> Ledger {
-  Ledger { tag, fingerprint: Fingerprint(u64(tag)), orphans: [] }
+  Ledger { tag, fingerprint: Fingerprint(u64(tag)), unfreed: [] }
 }
 
 // Records an edit of the table, and returns the fingerprint for the table to keep.
