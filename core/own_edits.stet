@@ -2,7 +2,7 @@
 // reader's own edits. For any other reader the last write is news, so a slot has at most one owner.
 //
 // It holds no ticks, and allocates nothing until a slot has an owner.
-import ./slot_set { bit_of, block_of }
+import ./blocks { bit_of, block_of }
 
 // No two readers of a world ever have the same one.
 pub type ReaderId = Int

@@ -1,9 +1,9 @@
 // Says which entities a routine cares about, and works that out for 64 slots at a time.
 import masks
+import ./blocks { slots_per_block }
 import ./column { Column, are_empty_where_vacant }
 import ./entities { Entities, Entity }
 import ./report { has_no_repeats, is_in_order_below, is_in_slot_order }
-import ./stamps { slots_per_block }
 
 // Each number is the position of a column. A vacant slot has no component, so with one column in
 // `present`, it never matches.

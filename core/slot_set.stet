@@ -1,5 +1,5 @@
 // A set of slots that can be read a block at a time, which a BitSet doesn't offer.
-import ./stamps { slots_per_block }
+import ./blocks { bit_of, block_of }
 
 pub type SlotSet { blocks: List<u64> }
 
@@ -57,10 +57,6 @@ pub fn SlotSet.remove(edit self, slot: u32) -> Bool {
   @blocks[block_of(slot)] &= ~bit_of(slot)
   true
 }
-
-pub fn block_of(slot: u32) -> Size { Int(slot) / slots_per_block }
-
-pub fn bit_of(slot: u32) -> u64 { u64(1) << (Int(slot) % slots_per_block) }
 
 pub spec fn SlotSet.contains(self, slot: u32) -> Bool {
   opaque

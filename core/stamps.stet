@@ -4,8 +4,8 @@
 // and a region of 64 blocks each keep their latest tick in full, so an untouched one is skipped in
 // one comparison, however old it is. A set of slots or of blocks is a mask with a bit for each.
 import masks { Lane64 }
+import ./blocks { slots_per_block }
 
-pub const slots_per_block = 64
 pub const blocks_per_region = 64
 pub const slots_per_region = slots_per_block * blocks_per_region
 
@@ -21,7 +21,7 @@ pub type Tick = Size
 
 // A stamp stands for the first tick from the floor on that has those low bits. A slot that was last
 // touched before the floor is stamped with the floor.
-type Block { floor: Tick = 0, stamps: [u16; 64] = [0; 64] }
+type Block { floor: Tick = 0, stamps: [u16; slots_per_block] = [0; slots_per_block] }
 
 type Region {
   latest: Tick = 0,

@@ -5,6 +5,7 @@ part tracker_spec
 
 import masks
 import ./backlog { Backlog, living_updates_fit }
+import ./blocks { bit_of, block_of, slots_per_block }
 import ./column { Column, are_empty_where_vacant, is_stamped_if, only_sealed, stamped_membership }
 import ./entities { Entities, Entity }
 import ./own_edits { ReaderId }
@@ -12,8 +13,8 @@ import ./query { Query, collect, has_none_in_block }
 import ./report {
   Changes, Limit, LimitedReport, Listing, Report, Rescan, has_no_repeats, is_in_slot_order,
 }
-import ./slot_set { SlotSet, bit_of, block_of }
-import ./stamps { Stamps, Tick, blocks_per_region, slots_per_block, slots_per_region }
+import ./slot_set { SlotSet }
+import ./stamps { Stamps, Tick, blocks_per_region, slots_per_region }
 
 // The last tick of a column that the reader has seen.
 type Cursor { column: Size, since: Tick = 0 }
