@@ -3,6 +3,7 @@
 import ./core/entities { Entities, Entity }
 import ./core/report { Limit, Listing, no_limit }
 import ./core/stamps { Stamps }
+import ./proofs/game { Game, GameEvent }
 import ./ticks {
   Call, Condition, History, LimitedReport, Reader, Table, TableId, Unregistered, World,
   history_is_kept, history_is_told,
@@ -122,104 +123,6 @@ pub fn swap_by_change_as(
   given
 }
 
-pub data Game { world: World, tables: List<Table<Int>> }
-
-// Every call that can change a world or a table. A Size is the position of a table.
-pub type GameEvent =
-  | spawn
-  | despawn(Entity)
-  | add_table
-  | set(Size, Entity, Int)
-  | change(Size, Entity, Int)
-  | set_as(Reader, Size, Entity, Int)
-  | change_as(Reader, Size, Entity, Int)
-  | remove(Size, Entity)
-  | drop_despawned(Size)
-  | register(List<Condition>)
-  | unregister(Reader)
-  | request_rescan(Reader)
-  | read(Reader, Limit?)
-
-// Runs a reader, with or without a limit.
-fn Game.run(edit self, reader: Reader, limit: Limit?) -> LimitedReport {
-  claim identical(@tables, old @tables) and @world.results_from(old @world, :read(reader))
-  claim if succeeds {
-    @world.gave(result.report, reader, limit else no_limit, old @world)
-      and result.owed == @world.total_owed(reader)
-  }
-
-  if limit is some(most) { return @world.read_at_most(reader, most) }
-  LimitedReport { report: @world.read(reader), owed: 0 }
-}
-
-// Makes a call, which may fail, and returns what it was.
-fn Game.play(edit self, event: GameEvent) -> ProofOnly<Call> {
-  claim @world.results_from(old @world, result)
-  claim if result is :unregister(reader) { event == :unregister(reader) }
-  claim if result is :read(reader) { event is :read(runner, _) and runner == reader }
-  claim if result is :write(id, written, author) {
-    match event {
-      :set_as(reader, at, entity, _) | :change_as(reader, at, entity, _) =>
-        author == reader and written == entity and at < @tables.size and id == @tables[at].id
-      :set(_, _, _) | :change(_, _, _) | :remove(_, _) => author is none
-      else => false
-    }
-  }
-
-  claim every at, before in old @tables {
-    at < @tables.size and @tables[at].id == before.id and every entity: Entity {
-      is_written = result is :write(id, written, _) and id == before.id and written == entity
-      is_written
-        or not @world.has(before.id, entity)
-        or @tables[at].value_of(entity) == before.value_of(entity)
-    }
-  }
-
-  match event {
-    :spawn => _ = @world.spawn() catch _ { return proof_only(:other) }
-    :despawn(entity) => @world.despawn(entity)
-    :add_table => @tables.push(Table<Int>.new(edit @world))
-    :set(at, entity, value) => {
-      @tables[at].set(edit @world, entity, value) catch _ { return proof_only(:other) }
-      return proof_only(:write(@tables[at].id, entity, none))
-    }
-    :change(at, entity, value) => {
-      was_there = @tables[at].change(edit @world, entity, (edit x) => x = value)
-      if was_there { return proof_only(:write(@tables[at].id, entity, none)) }
-    }
-    :set_as(author, at, entity, value) => {
-      @tables[at].set_as(edit @world, author, entity, value) catch _ { return proof_only(:other) }
-      return proof_only(:write(@tables[at].id, entity, author))
-    }
-    :change_as(author, at, entity, value) => {
-      was_made = @tables[at].change_as(edit @world, author, entity, (edit x) => x = value) catch _ {
-        false
-      }
-
-      if was_made { return proof_only(:write(@tables[at].id, entity, author)) }
-    }
-    :remove(at, entity) => if @tables[at].remove(edit @world, entity) is not none {
-      return proof_only(:write(@tables[at].id, entity, none))
-    }
-    :drop_despawned(at) => @tables[at].drop_despawned(edit @world)
-    :register(conditions) => _ = @world.register(conditions)
-    :unregister(reader) => {
-      @world.unregister(reader)
-      return proof_only(:unregister(reader))
-    }
-    :request_rescan(reader) => {
-      @world.request_rescan(reader) catch _ {}
-      return proof_only(:request_rescan(reader))
-    }
-    :read(reader, limit) => {
-      _ = @run(reader, limit) catch _ {}
-      return proof_only(:read(reader))
-    }
-  }
-
-  proof_only(:other)
-}
-
 // A reader is registered with any query in any world, any calls follow, and then it runs. Those
 // calls may include its own earlier runs, so this covers every report that it's ever given.
 pub fn register_then_read(
@@ -288,7 +191,7 @@ pub fn hears_own_edits(
     invariant game.world.recalls(history, reader, conditions, entity)
     invariant not history.owed.changed and every column: Size { not history.written.has(column) }
 
-    if event == :unregister(reader) or event.is_edit_by_another(entity, reader) { continue }
+    if event == :unregister(reader) or is_edit_by_another(event, entity, reader) { continue }
     spec before = game.world
     spec var call = Call.read(reader)
     if event is :read(runner, limit) and runner == reader {
@@ -322,8 +225,8 @@ pub fn hears_own_edits(
   false
 }
 
-fn GameEvent.is_edit_by_another(self, entity: Entity, reader: Reader) -> Bool {
-  match self {
+fn is_edit_by_another(event: GameEvent, entity: Entity, reader: Reader) -> Bool {
+  match event {
     :set(_, edited, _) | :change(_, edited, _) | :remove(_, edited) => edited == entity
     :set_as(author, _, edited, _) | :change_as(author, _, edited, _) =>
       edited == entity and author != reader
@@ -367,7 +270,7 @@ pub fn draw_from_reports(
     if event == :unregister(reader) { continue }
     spec before = game.world
     if event is :read(runner, limit) and runner == reader {
-      _ = game.redraw(edit drawn, reader, limit, at, entity, proof_only(history), conditions)
+      _ = redraw(edit game, edit drawn, reader, limit, at, entity, proof_only(history), conditions)
       spec history = history.after(
         :read(reader),
         reader,
@@ -397,7 +300,8 @@ pub fn draw_from_reports(
     }
   }
 
-  owed = game.redraw(edit drawn, reader, last_limit, at, entity, proof_only(history), conditions)
+  owed =
+    redraw(edit game, edit drawn, reader, last_limit, at, entity, proof_only(history), conditions)
   (drawn, owed)
 }
 
@@ -418,8 +322,8 @@ spec fn is_drawn(drawn: Int?, history: History, table: Table<Int>, entity: Entit
 }
 
 // Runs the renderer once, and returns how many entries it's still owed.
-fn Game.redraw(
-  edit self,
+fn redraw(
+  edit game: Game,
   edit drawn: Int?,
   reader: Reader,
   limit: Limit?,
@@ -428,34 +332,37 @@ fn Game.redraw(
   history: ProofOnly<History>,
   conditions: [Condition],
 ) -> Int {
-  proved require at < @tables.size and watches_only(conditions, @tables[at].id)
-  proved require @world.recalls(history, reader, conditions, entity)
-    and is_drawn(drawn, history, @tables[at], entity)
-  claim succeeds and identical(@tables, old @tables)
-  claim @world.recalls(
+  proved require at < game.tables.size and watches_only(conditions, game.tables[at].id)
+  proved require game.world.recalls(history, reader, conditions, entity)
+    and is_drawn(drawn, history, game.tables[at], entity)
+  claim succeeds and identical(game.tables, old game.tables)
+  claim game.world.recalls(
     history.after(
       :read(reader),
       reader,
       entity,
-      @world.matches(conditions, entity),
-      @world.owes(reader, entity),
+      game.world.matches(conditions, entity),
+      game.world.owes(reader, entity),
     ),
     reader,
     conditions,
     entity,
   )
-  claim if succeeds and (limit is none or result == 0) { @world.owes(reader, entity) == Listing {} }
-  claim (drawn is not none)
-    == @world.owes(reader, entity).is_held(@world.matches(conditions, entity))
-  claim if @world.matches(conditions, entity) {
-    left = @world.owes(reader, entity)
-    left.added or left.changed or drawn == @tables[at].value_of(entity)
+  claim if succeeds and (limit is none or result == 0) {
+    game.world.owes(reader, entity) == Listing {}
   }
 
-  LimitedReport { report, owed } = @run(reader, limit)
+  claim (drawn is not none)
+    == game.world.owes(reader, entity).is_held(game.world.matches(conditions, entity))
+  claim if game.world.matches(conditions, entity) {
+    left = game.world.owes(reader, entity)
+    left.added or left.changed or drawn == game.tables[at].value_of(entity)
+  }
+
+  LimitedReport { report, owed } = game.run(reader, limit)
   proof history_is_told(
-    old @world,
-    @world,
+    old game.world,
+    game.world,
     report,
     limit else no_limit,
     history,
@@ -463,7 +370,15 @@ fn Game.redraw(
     conditions,
     entity,
   )
-  proof history_is_kept(old @world, @world, :read(reader), history, reader, conditions, entity)
+  proof history_is_kept(
+    old game.world,
+    game.world,
+    :read(reader),
+    history,
+    reader,
+    conditions,
+    entity,
+  )
   (erases, draws) = match report {
     :changes(changes) =>
       (changes.removed.has(entity), changes.added.has(entity) or changes.changed.has(entity))
@@ -471,6 +386,6 @@ fn Game.redraw(
   }
 
   if erases { drawn = none }
-  if draws { drawn = @tables[at].get(@world, entity) }
+  if draws { drawn = game.tables[at].get(game.world, entity) }
   owed
 }
