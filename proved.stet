@@ -1,13 +1,11 @@
 // Laws about whole histories of calls. This file is only here for its proofs, and the package's
 // users can't import it.
 import ./core/entities { Entities, Entity }
-import ./core/report { Limit, Listing, no_limit }
+import ./core/report { Limit, Listing }
 import ./core/stamps { Stamps }
 import ./proofs/game { Game, GameEvent }
-import ./ticks {
-  Call, Condition, History, LimitedReport, Reader, Table, TableId, Unregistered, World,
-  history_is_kept, history_is_told,
-}
+import ./proofs/witness { Witness }
+import ./ticks { Condition, History, LimitedReport, Reader, Table, TableId, Unregistered, World }
 
 // All that can happen to a table's stamps: a write, or the run of some reader.
 pub type Event = touch(u32) | seal
@@ -136,40 +134,19 @@ pub fn register_then_read(
   // spells out. If the run says that nothing is owed, as one with no limit does, nothing is.
   claim succeeds and result
 
-  reader = game.world.register(conditions)
-  spec var history = History {}
+  var witness = Witness.register(edit game, conditions, entity)
   for event in events {
-    // After every call, the reader's tracker and the stamps still hold its history.
-    invariant game.world.recalls(history, reader, conditions, entity)
+    invariant witness.is_recalled_by(game.world)
 
-    if event == :unregister(reader) { continue }
-    spec before = game.world
-    _call = game.play(event)
-    proof history_is_kept(before, game.world, _call, history, reader, conditions, entity)
-    spec history = history.after(
-      _call,
-      reader,
-      entity,
-      game.world.matches(conditions, entity),
-      game.world.owes(reader, entity),
-    )
+    if event != :unregister(witness.reader) { witness.play(edit game, event) }
   }
 
-  spec last = game.world
-  _given = game.run(reader, limit)
-  proof history_is_told(
-    last,
-    game.world,
-    _given.report,
-    limit else no_limit,
-    history,
-    reader,
-    conditions,
-    entity,
-  )
-  spec left = game.world.owes(reader, entity)
+  spec history = witness.history
+  spec matches = game.world.matches(conditions, entity)
+  _given = witness.run(edit game, limit)
+  spec left = game.world.owes(witness.reader, entity)
   proof_only(
-    history.is_told_by(_given.report, conditions, entity, last.matches(conditions, entity), left)
+    history.is_told_by(_given.report, conditions, entity, matches, left)
       and (_given.owed > 0 or left == Listing {})
   )
 }
@@ -184,42 +161,20 @@ pub fn hears_own_edits(
 ) -> Bool {
   claim succeeds and not result
 
-  reader = game.world.register(conditions)
-  spec var history = History {}
+  var witness = Witness.register(edit game, conditions, entity)
+  reader = witness.reader
   for event in events {
     // The world holds the reader's history, and that never has a write or owes a change.
-    invariant game.world.recalls(history, reader, conditions, entity)
-    invariant not history.owed.changed and every column: Size { not history.written.has(column) }
+    invariant witness.is_recalled_by(game.world) and not witness.history.owed.changed
+    invariant every column: Size { not witness.history.written.has(column) }
 
     if event == :unregister(reader) or is_edit_by_another(event, entity, reader) { continue }
-    spec before = game.world
-    spec var call = Call.read(reader)
     if event is :read(runner, limit) and runner == reader {
-      report = game.run(reader, limit).report
-      proof history_is_told(
-        before,
-        game.world,
-        report,
-        limit else no_limit,
-        history,
-        reader,
-        conditions,
-        entity,
-      )
+      report = witness.run(edit game, limit).report
       if report is :changes(changes) and changes.changed.has(entity) { return true }
     } else {
-      _call = game.play(event)
-      spec call = _call
+      witness.play(edit game, event)
     }
-
-    proof history_is_kept(before, game.world, call, history, reader, conditions, entity)
-    spec history = history.after(
-      call,
-      reader,
-      entity,
-      game.world.matches(conditions, entity),
-      game.world.owes(reader, entity),
-    )
   }
 
   false
@@ -260,49 +215,54 @@ pub fn draw_from_reports(
         }
   }
 
-  reader = game.world.register(conditions)
-  var drawn: Int? = none
-  spec var history = History {}
+  var witness = Witness.register(edit game, conditions, entity), drawn: Int? = none
+  reader = witness.reader
   for event in events {
-    invariant game.world.recalls(history, reader, conditions, entity)
-    invariant is_drawn(drawn, history, game.tables[at], entity)
+    invariant witness.is_recalled_by(game.world)
+    invariant is_drawn(drawn, witness.history, game.tables[at], entity)
 
     if event == :unregister(reader) { continue }
-    spec before = game.world
     if event is :read(runner, limit) and runner == reader {
-      _ = redraw(edit game, edit drawn, reader, limit, at, entity, proof_only(history), conditions)
-      spec history = history.after(
-        :read(reader),
-        reader,
-        entity,
-        game.world.matches(conditions, entity),
-        game.world.owes(reader, entity),
-      )
-    } else {
-      _call = game.play(event)
-      proof history_is_kept(before, game.world, _call, history, reader, conditions, entity)
-      spec history = history.after(
-        _call,
-        reader,
-        entity,
-        game.world.matches(conditions, entity),
-        game.world.owes(reader, entity),
-      )
+      _ = redraw(edit drawn, edit witness, edit game, at, limit)
+      continue
+    }
 
-      if event is :set_as(author, edited_at, edited, _) | :change_as(author, edited_at, edited, _)
-          and author == reader
-          and edited == entity
-          and game.tables[edited_at].id == game.tables[at].id
-          and drawn is not none
-          and game.tables[at].has(game.world, entity) {
-        drawn = game.tables[at].get(game.world, entity)
-      }
+    witness.play(edit game, event)
+    if event is :set_as(author, edited_at, edited, _) | :change_as(author, edited_at, edited, _)
+        and author == reader
+        and edited == entity
+        and game.tables[edited_at].id == game.tables[at].id
+        and drawn is not none
+        and game.tables[at].has(game.world, entity) {
+      drawn = game.tables[at].get(game.world, entity)
     }
   }
 
-  owed =
-    redraw(edit game, edit drawn, reader, last_limit, at, entity, proof_only(history), conditions)
+  owed = redraw(edit drawn, edit witness, edit game, at, last_limit)
   (drawn, owed)
+}
+
+// Runs the renderer once, and returns how many entries it's still owed.
+fn redraw(
+  edit drawn: Int?,
+  edit witness: Witness,
+  edit game: Game,
+  at: Size,
+  limit: Limit?,
+) -> Int {
+  proved require witness.is_recalled_by(game.world)
+
+  entity = witness.entity
+  LimitedReport { report, owed } = witness.run(edit game, limit)
+  (erases, draws) = match report {
+    :changes(changes) =>
+      (changes.removed.has(entity), changes.added.has(entity) or changes.changed.has(entity))
+    :rescan(rescan) => (rescan.removed.has(entity), rescan.matching.has(entity))
+  }
+
+  if erases { drawn = none }
+  if draws { drawn = game.tables[at].get(game.world, entity) }
+  owed
 }
 
 spec fn watches_only(conditions: [Condition], id: TableId) -> Bool {
@@ -319,73 +279,4 @@ spec fn is_drawn(drawn: Int?, history: History, table: Table<Int>, entity: Entit
       or history.owed.changed
       or history.has_written(table.id)
       or drawn == table.value_of(entity))
-}
-
-// Runs the renderer once, and returns how many entries it's still owed.
-fn redraw(
-  edit game: Game,
-  edit drawn: Int?,
-  reader: Reader,
-  limit: Limit?,
-  at: Size,
-  entity: Entity,
-  history: ProofOnly<History>,
-  conditions: [Condition],
-) -> Int {
-  proved require at < game.tables.size and watches_only(conditions, game.tables[at].id)
-  proved require game.world.recalls(history, reader, conditions, entity)
-    and is_drawn(drawn, history, game.tables[at], entity)
-  claim succeeds and identical(game.tables, old game.tables)
-  claim game.world.recalls(
-    history.after(
-      :read(reader),
-      reader,
-      entity,
-      game.world.matches(conditions, entity),
-      game.world.owes(reader, entity),
-    ),
-    reader,
-    conditions,
-    entity,
-  )
-  claim if succeeds and (limit is none or result == 0) {
-    game.world.owes(reader, entity) == Listing {}
-  }
-
-  claim (drawn is not none)
-    == game.world.owes(reader, entity).is_held(game.world.matches(conditions, entity))
-  claim if game.world.matches(conditions, entity) {
-    left = game.world.owes(reader, entity)
-    left.added or left.changed or drawn == game.tables[at].value_of(entity)
-  }
-
-  LimitedReport { report, owed } = game.run(reader, limit)
-  proof history_is_told(
-    old game.world,
-    game.world,
-    report,
-    limit else no_limit,
-    history,
-    reader,
-    conditions,
-    entity,
-  )
-  proof history_is_kept(
-    old game.world,
-    game.world,
-    :read(reader),
-    history,
-    reader,
-    conditions,
-    entity,
-  )
-  (erases, draws) = match report {
-    :changes(changes) =>
-      (changes.removed.has(entity), changes.added.has(entity) or changes.changed.has(entity))
-    :rescan(rescan) => (rescan.removed.has(entity), rescan.matching.has(entity))
-  }
-
-  if erases { drawn = none }
-  if draws { drawn = game.tables[at].get(game.world, entity) }
-  owed
 }
