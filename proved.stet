@@ -1,5 +1,6 @@
-// Laws about whole histories of calls. This file is only here for its proofs, and the package's
-// users can't import it.
+// The laws that README.md cites, most of them about whole histories of calls. proofs/game.stet
+// plays those calls, and proofs/witness.stet keeps their history. This file is only here for its
+// proofs, and the package's users can't import it.
 import ./core/entities { Entities, Entity }
 import ./core/report { Limit, Listing }
 import ./core/stamps { Stamps }
@@ -7,119 +8,7 @@ import ./proofs/game { Game, GameEvent }
 import ./proofs/witness { Witness }
 import ./ticks { Condition, History, LimitedReport, Reader, Table, TableId, Unregistered, World }
 
-// All that can happen to a table's stamps: a write, or the run of some reader.
-pub type Event = touch(u32) | seal
-
-// What a reader finds out about one slot when it wakes.
-pub data Finding { visits_block: Bool, finds_slot: Bool }
-
-// A reader runs, sleeps through any events, and then looks for one slot, unless it has to rescan.
-pub fn sleep_then_look(edit stamps: Stamps, events: [Event], slot: u32) -> Finding? {
-  // It finds the slot exactly if that was touched, whatever the other readers did.
-  claim if result is some(finding) { finding.finds_slot == events.has(:touch(slot)) }
-
-  // It visits the slot's block exactly if something in there was touched.
-  claim if result is some(finding) {
-    finding.visits_block == events.any(event => event is :touch(other) and other / 64 == slot / 64)
-  }
-
-  // It only has to rescan after more than 60,000 ticks, which takes 60,000 runs of other readers.
-  claim (result is none) == (stamps.latest - old stamps.latest > 60_000)
-  claim if result is none { events.count(event => event is :seal) >= 60_000 }
-
-  since = stamps.seal()
-  for at, event in events {
-    invariant since <= stamps.latest and (stamps.is_sealed or since < stamps.latest)
-    invariant stamps.latest - since + Int(stamps.is_sealed)
-      <= 1 + events[..at].count(earlier => earlier is :seal)
-    invariant if stamps.remembers(since) {
-      (stamps.tick_of(slot) > since) == events[..at].has(:touch(slot))
-    }
-
-    invariant (stamps.tick_of_block(slot / 64) > since)
-      == events[..at].any(earlier => earlier is :touch(other) and other / 64 == slot / 64)
-
-    match event {
-      :touch(other) => stamps.touch(other)
-      :seal => _ = stamps.seal()
-    }
-  }
-
-  if not stamps.remembers(since) { return none }
-  Finding {
-    visits_block: (stamps.blocks_touched(slot / 4096, since) >> (slot / 64 % 64)) & 1 == 1,
-    finds_slot: (stamps.slots_touched(slot / 64, since) >> (slot % 64)) & 1 == 1,
-  }
-}
-
-pub type LifeEvent = spawn | despawn(Entity)
-
-// An entity is despawned, any events follow, and then another is spawned, perhaps in its slot.
-pub fn despawn_then_spawn(edit entities: Entities, gone: Entity, events: [LifeEvent]) -> Entity {
-  require entities.is_alive(gone)
-  claim not entities.is_alive(gone)
-  claim if succeeds { result != gone and entities.is_alive(result) }
-
-  _ = entities.despawn(gone)
-  for event in events {
-    invariant entities.has_reached(gone) and not entities.is_alive(gone)
-
-    match event {
-      :spawn => _ = entities.spawn()
-      :despawn(other) => _ = entities.despawn(other)
-    }
-  }
-
-  entities.spawn()
-}
-
-// Swaps a component for another by `change`, and returns what the closure was given.
-pub fn swap_by_change(
-  edit world: World,
-  edit table: Table<Int>,
-  entity: Entity,
-  next: Int,
-) -> Int? {
-  // The closure is given that entity's own component, and what it leaves there is kept.
-  claim if (old world).has(table.id, entity) {
-    result is not none and result == (old table).value_of(entity) and table.value_of(entity) == next
-  } else {
-    result is none
-  }
-
-  var given: Int? = none
-  table.change(edit world, entity, (edit component) => given = replace(edit component, next))
-  given
-}
-
-// The same by `change_as`, which only fails for an author that isn't registered.
-pub fn swap_by_change_as(
-  edit world: World,
-  edit table: Table<Int>,
-  author: Reader,
-  entity: Entity,
-  next: Int,
-) -> Int? {
-  claim if (old world).is_registered(author) { succeeds } else { fails Unregistered }
-  claim if succeeds {
-    if (old world).has(table.id, entity) {
-      result is not none
-        and result == (old table).value_of(entity)
-        and table.value_of(entity) == next
-    } else {
-      result is none
-    }
-  }
-
-  var given: Int? = none
-  table.change_as(
-    edit world,
-    author,
-    entity,
-    (edit component) => given = replace(edit component, next),
-  )
-  given
-}
+// What a reader is told, after any calls on a world
 
 // A reader is registered with any query in any world, any calls follow, and then it runs. Those
 // calls may include its own earlier runs, so this covers every report that it's ever given.
@@ -279,4 +168,105 @@ spec fn is_drawn(drawn: Int?, history: History, table: Table<Int>, entity: Entit
       or history.owed.changed
       or history.has_written(table.id)
       or drawn == table.value_of(entity))
+}
+
+// What an edit in place does with its closure
+
+// Swaps a component for another by `change`, and returns what the closure was given.
+pub fn swap_by_change(
+  edit world: World,
+  edit table: Table<Int>,
+  entity: Entity,
+  next: Int,
+) -> Int? {
+  // The closure is given that entity's own component, and what it leaves there is kept.
+  claim if (old world).has(table.id, entity) {
+    result is not none and result == (old table).value_of(entity) and table.value_of(entity) == next
+  } else {
+    result is none
+  }
+
+  var given: Int? = none
+  table.change(edit world, entity, (edit component) => given = replace(edit component, next))
+  given
+}
+
+// The same by `change_as`, which only fails for an author that isn't registered.
+pub fn swap_by_change_as(
+  edit world: World,
+  edit table: Table<Int>,
+  author: Reader,
+  entity: Entity,
+  next: Int,
+) -> Int? {
+  claim if (old world).is_registered(author) { succeeds } else { fails Unregistered }
+  claim if succeeds {
+    if (old world).has(table.id, entity) {
+      result is not none
+        and result == (old table).value_of(entity)
+        and table.value_of(entity) == next
+    } else {
+      result is none
+    }
+  }
+
+  var given: Int? = none
+  table.change_as(
+    edit world,
+    author,
+    entity,
+    (edit component) => given = replace(edit component, next),
+  )
+  given
+}
+
+// What two inner parts add to those laws
+
+// All that can happen to a table's stamps: a write, or the run of some reader.
+pub type StampEvent = touch(u32) | seal
+
+// A reader runs, and sleeps through any events. Returns whether the stamps then send it to a slot's
+// block. The laws above don't say where a run looks, and `Tracker.read` only claims that it goes by
+// the blocks' ticks. This adds that those ticks go by the writes, however long the sleep.
+pub fn sleep_then_look(edit stamps: Stamps, events: [StampEvent], slot: u32) -> Bool {
+  // It visits the slot's block exactly if something in there was touched.
+  claim result == events.any(event => event is :touch(other) and other / 64 == slot / 64)
+
+  since = stamps.seal()
+  for at, event in events {
+    invariant since <= stamps.latest and (stamps.is_sealed or since < stamps.latest)
+    invariant (stamps.tick_of_block(slot / 64) > since)
+      == events[..at].any(earlier => earlier is :touch(other) and other / 64 == slot / 64)
+
+    match event {
+      :touch(other) => stamps.touch(other)
+      :seal => _ = stamps.seal()
+    }
+  }
+
+  (stamps.blocks_touched(slot / 4096, since) >> (slot / 64 % 64)) & 1 == 1
+}
+
+pub type LifeEvent = spawn | despawn(Entity)
+
+// An entity is despawned, any events follow, and then another is spawned, perhaps in its slot.
+// `World.spawn` and `World.despawn` each speak of one call, and the laws above would allow an
+// entity that came back and was reported as added. This adds that one never does, however long it's
+// gone.
+pub fn despawn_then_spawn(edit entities: Entities, gone: Entity, events: [LifeEvent]) -> Entity {
+  require entities.is_alive(gone)
+  claim not entities.is_alive(gone)
+  claim if succeeds { result != gone }
+
+  _ = entities.despawn(gone)
+  for event in events {
+    invariant entities.has_reached(gone) and not entities.is_alive(gone)
+
+    match event {
+      :spawn => _ = entities.spawn()
+      :despawn(other) => _ = entities.despawn(other)
+    }
+  }
+
+  entities.spawn()
 }
