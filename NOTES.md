@@ -35,8 +35,6 @@
   world panics whoever the author is, and `Unregistered` comes before the answer for an entity that
   has no such component.
 - An `:any_changed` with no tables is never met, so its reader hears only of additions and removals.
-- A query with no `:present` or `:changed` ranges over every living entity, and spawns and despawns
-  then count toward its reader's sleep as a table's additions and removals do.
 - A reader that has never run can't oversleep, however long ago it was registered.
 - No later reader takes over the identity of one that was unregistered.
 - A slot is retired after 2^31 entities, and `spawn` fails when none of the 2^32 is left.
