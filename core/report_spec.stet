@@ -20,16 +20,16 @@ pub spec fn is_in_order_below(list: [Entity], limit: Int) -> Bool {
   is_in_slot_order(list) and every entity in list { entity.slot < limit }
 }
 
-pub spec fn Changes.is_in_order(self) -> Bool {
+internal spec fn Changes.is_in_order(self) -> Bool {
   has_no_repeats(@removed) and is_in_slot_order(@added) and is_in_slot_order(@changed)
 }
 
-pub spec fn Changes.is_in_order_below(self, limit: Int) -> Bool {
+internal spec fn Changes.is_in_order_below(self, limit: Int) -> Bool {
   is_in_order_below(@added, limit) and is_in_order_below(@changed, limit)
 }
 
 // It has as many entries as the limit allows, or fewer if that's all there were.
-pub spec fn Changes.fills(self, limit: Int, still_owed: Int) -> Bool {
+internal spec fn Changes.fills(self, limit: Int, still_owed: Int) -> Bool {
   size = @removed.size + @added.size + @changed.size
   size == limit or (size < limit and still_owed == 0)
 }
