@@ -25,6 +25,7 @@ pub fn register_then_read(
 
   var witness = Witness.register(edit game, conditions, entity)
   for event in events {
+    // After every call, the reader's tracker and the stamps still hold its history.
     invariant witness.is_recalled_by(game.world)
 
     if event != :unregister(witness.reader) { witness.play(edit game, event) }
@@ -107,6 +108,7 @@ pub fn draw_from_reports(
   var witness = Witness.register(edit game, conditions, entity), drawn: Int? = none
   reader = witness.reader
   for event in events {
+    // The world holds the reader's history, and the screen is only behind where that says so.
     invariant witness.is_recalled_by(game.world)
     invariant is_drawn(drawn, witness.history, game.tables[at], entity)
 
